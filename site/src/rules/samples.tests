@@ -1,7 +1,9 @@
 // Helpers with which tests write their data.
 import time
+import ./airlines { Airline }
 import ./airports { Airport }
 import ./clock { Time }
+import ./journeys { Dollars, Flight, Journey }
 
 // Reads a date such as "2027-01-15".
 pub fn day(date: Str) -> Int {
@@ -13,4 +15,33 @@ pub fn at(airport: Airport, text: Str) -> Time {
   hours = text[11..13].to_int() else panic("not an hour")
   minutes = text[14..16].to_int() else panic("not a minute")
   airport.time_on(day(text[..10]), hours * 60 + minutes)
+}
+
+// A flight in January 2027, whose local times are written as "15 08:30". The 15th is a Friday.
+pub fn flight(
+  from: Airport,
+  leaves: Str,
+  to: Airport,
+  lands: Str,
+  airline: Airline = :lark,
+  fare: Dollars = 100,
+) -> Flight {
+  Flight {
+    airline,
+    number: 1,
+    from,
+    to,
+    leaves: at(from, "2027-01-{leaves}"),
+    lands: at(to, "2027-01-{lands}"),
+    fare,
+  }
+}
+
+pub fn journey(flights: [Flight]) -> Journey {
+  var joined = Journey(flights[0])
+  for next in flights[1..] {
+    joined = joined.followed_by(next) else panic("they don't connect")
+  }
+
+  joined
 }

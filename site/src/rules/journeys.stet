@@ -1,0 +1,95 @@
+// A journey is one or more flights that a traveler can really take, one after another.
+import ./airlines { Airline }
+import ./airports { Airport }
+import ./clock { Time, is_overnight, minutes_between }
+
+pub type Dollars = Int where it >= 0
+
+pub data Flight {
+  airline: Airline,
+  number: Int,
+  from: Airport,
+  to: Airport,
+  leaves: Time,
+  lands: Time,
+  fare: Dollars,
+}
+
+pub fn Flight.minutes(self) -> Int { minutes_between(@leaves, @lands) }
+
+pub fn connects(first: Flight, next: Flight) -> Bool {
+  first.to == next.from and minutes_between(first.lands, next.leaves) >= first.to.minimum_connection
+}
+
+// Only this file can make a Journey, so these claims hold for every one that the page shows.
+pub type Journey { pub readonly flights: List<Flight> }
+  claim @flights.size >= 1
+  claim every i in 1..@flights.size {
+    @flights[i].from == @flights[i - 1].to
+      and @flights[i].leaves.utc - @flights[i - 1].lands.utc >= @flights[i].from.minimum_connection
+  }
+
+pub fn Journey.new(flight: Flight) -> Journey {
+  claim result.flights == [flight]
+
+  Journey { flights: [flight] }
+}
+
+// This journey with one more flight, or none if that connection can't be made.
+pub fn Journey.followed_by(self, next: Flight) -> Journey? {
+  claim (result is not none) == connects(@last_flight(), next)
+  claim if result is some(longer) { longer.flights == @flights + [next] }
+
+  if not connects(@last_flight(), next) { return none }
+  Journey { flights: @flights + [next] }
+}
+
+pub fn Journey.last_flight(self) -> Flight { @flights[@flights.size - 1] }
+pub fn Journey.from(self) -> Airport { @flights[0].from }
+pub fn Journey.to(self) -> Airport { @last_flight().to }
+pub fn Journey.leaves(self) -> Time { @flights[0].leaves }
+pub fn Journey.lands(self) -> Time { @last_flight().lands }
+pub fn Journey.stops(self) -> Int { @flights.size - 1 }
+pub fn Journey.fare(self) -> Int { @flights.sum(flight => flight.fare) }
+
+pub fn Journey.minutes(self) -> Int {
+  claim result == minutes_flying_and_waiting(@flights)
+
+  minutes_between(@leaves(), @lands())
+}
+
+spec fn minutes_flying_and_waiting(flights: [Flight]) -> Int {
+  claim if flights.size > 0 {
+    result == flights[flights.size - 1].lands.utc - flights[0].leaves.utc
+  }
+
+  last = flights.last() else return 0
+  earlier = flights[..flights.size - 1]
+  waiting = if earlier.last() is some(before) { last.leaves.utc - before.lands.utc } else { 0 }
+  minutes_flying_and_waiting(earlier) + waiting + (last.lands.utc - last.leaves.utc)
+}
+
+pub fn Journey.is_all_on(self, airline: Airline) -> Bool {
+  @flights.all(flight => flight.airline == airline)
+}
+
+// The time on the ground between two flights.
+pub data Wait { airport: Airport, starts: Time, ends: Time }
+
+pub fn Wait.new(first: Flight, next: Flight) -> Wait {
+  Wait { airport: first.to, starts: first.lands, ends: next.leaves }
+}
+
+pub fn Wait.minutes(self) -> Int { minutes_between(@starts, @ends) }
+pub fn Wait.is_overnight(self) -> Bool { is_overnight(@starts, @ends) }
+
+pub fn Journey.waits(self) -> List<Wait> {
+  claim result.size == @stops()
+  claim every wait in result {
+    wait.ends.utc - wait.starts.utc >= wait.airport.minimum_connection
+  }
+
+  List.filled_by(@stops(), i => Wait(@flights[i], @flights[i + 1]))
+}
+
+pub fn Journey.has_overnight_wait(self) -> Bool { @waits().any(wait => wait.is_overnight()) }
