@@ -66,3 +66,13 @@ pub fn Airport.time_on(self, day: Int, minute: Int) -> Time {
     by_old_clock
   }
 }
+
+const earth_radius_km = 6371.0
+const radians_per_degree = 0.017453292519943295
+
+pub fn Airport.km_to(self, other: Airport) -> F64 {
+  (here, there) = (@latitude * radians_per_degree, other.latitude * radians_per_degree)
+  across = (other.longitude - @longitude) * radians_per_degree
+  cosine = here.sin() * there.sin() + here.cos() * there.cos() * across.cos()
+  min(cosine, 1.0).acos() * earth_radius_km
+}

@@ -38,7 +38,7 @@ ibis      440   dxb  hnd   9:24   455  MTWTFSS  08:05
 ibis      450   hnd  dxb  11:42   455  MTWTFSS  00:10
 ibis      460   dxb  syd  13:51   620  MTWTFSS  10:15
 ibis      470   syd  dxb  14:27   620  MTWTFSS  21:10
-ibis      480   del  ktm   1:41    75  MTWTFSS  07:00 11:40 15:25
+ibis      480   del  ktm   1:41    75  MTWTFSS  07:00 11:40 15:25 19:20
 ibis      490   ktm  del   1:54    75  MTWTFSS  09:45 14:30 18:35
 ibis      500   del  lhr   9:38   385  MTWTFSS  06:50 14:05
 ibis      510   lhr  del   8:27   385  MTWTFSS  10:00 20:45
@@ -73,7 +73,7 @@ lark      910   hnl  sfo   5:08   190  MTWTFSS  07:15 13:40 22:20
 
 petrel    1000  hnd  sfo   9:27   470  MTWTFSS  00:20 17:15
 petrel    1010  sfo  hnd  11:14   470  MTWTFSS  11:55 16:30
-petrel    1020  hnd  hnl   7:05   340  MTWTFSS  00:30 21:05
+petrel    1020  hnd  hnl   7:05   340  MTWTFSS  00:30 10:20 21:05
 petrel    1030  hnl  hnd   8:46   340  MTWTFSS  11:20 16:45
 petrel    1040  hnd  syd   9:39   420  MTWTFSS  08:35 22:20
 petrel    1050  syd  hnd   9:47   420  MTWTFSS  11:50 21:40
@@ -82,11 +82,11 @@ petrel    1070  del  hnd   7:38   395  MTWTFSS  19:10
 petrel    1080  hnd  ktm   8:17   410  M-W-F-S  11:10
 petrel    1090  ktm  hnd   6:24   410  M-W-F-S  23:30
 petrel    1100  hnd  lhr  14:31   575  MTWTFSS  09:50
-petrel    1110  lhr  hnd  13:44   575  MTWTFSS  19:00
+petrel    1110  lhr  hnd  13:44   575  MTWTFSS  13:15
 petrel    1120  syd  sfo  13:36   640  MTWTFSS  11:15
 petrel    1130  sfo  syd  14:58   640  MTWTFSS  22:35
-petrel    1140  syd  hnl   9:44   405  -T-T-SS  18:50
-petrel    1150  hnl  syd  10:31   405  -T-T-SS  12:45
+petrel    1140  syd  hnl   9:44   405  MTWTFSS  18:50
+petrel    1150  hnl  syd  10:31   405  MTWTFSS  12:45
 
 tern      1200  kef  bos   5:44   185  MTWTFSS  10:30 17:00
 tern      1210  bos  kef   5:09   185  MTWTFSS  13:15 20:05

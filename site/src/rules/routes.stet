@@ -1,0 +1,59 @@
+// Builds every sensible journey between two airports from the timetable.
+import ./airports { Airport }
+import ./clock { hour }
+import ./journeys { Journey, Wait }
+import ./timetable
+
+const max_stops = 2
+const longest_wait_by_day = 6 * hour
+const longest_wait_overnight = 15 * hour
+
+pub fn leaving_on(from: Airport, to: Airport, day: Int) -> List<Journey> {
+  var found = List<Journey>()
+  var begun = timetable.departures(from, day).map(flight => Journey(flight))
+  while begun.pop() is some(journey) {
+    if journey.to() == to {
+      found.push(journey)
+    } else if journey.stops() < max_stops and not is_detour(journey, to) {
+      begun.append(continuations(journey))
+    }
+  }
+
+  found.sorted_by(journey => (journey.leaves().utc, journey.lands().utc))
+}
+
+// The longest journeys land three days after they leave, and one that crosses the date line can
+// land on the day before.
+pub fn landing_on(from: Airport, to: Airport, day: Int) -> List<Journey> {
+  var found = List<Journey>()
+  for leaving in day - 3..=day + 1 {
+    found.append(leaving_on(from, to, leaving).filter(journey => journey.lands().day() == day))
+  }
+
+  found
+}
+
+// The ways to go on by one more flight, to an airport that the journey hasn't been to.
+fn continuations(journey: Journey) -> List<Journey> {
+  (here, day) = (journey.to(), journey.lands().day())
+  has_slept = journey.has_overnight_wait()
+  onward = timetable.departures(here, day) + timetable.departures(here, day + 1)
+  onward
+    .filter(next => journey.flights.all(flown => flown.from != next.to))
+    .filter(next => is_bearable(Wait(journey.last_flight(), next), has_slept))
+    .filter_map(next => journey.followed_by(next))
+}
+
+fn is_bearable(wait: Wait, has_slept: Bool) -> Bool {
+  if wait.is_overnight() {
+    not has_slept and wait.minutes() <= longest_wait_overnight
+  } else {
+    wait.minutes() <= longest_wait_by_day
+  }
+}
+
+// Whether the journey is too far out of the way, even if it goes straight to its goal from here.
+fn is_detour(journey: Journey, goal: Airport) -> Bool {
+  flown = journey.flights.sum(flight => flight.from.km_to(flight.to))
+  flown + journey.to().km_to(goal) > journey.from().km_to(goal) * 1.3 + 2000.0
+}
