@@ -45,3 +45,16 @@ pub fn journey(flights: [Flight]) -> Journey {
 
   joined
 }
+
+// A weekend from Boston to San Francisco that's small enough to price by hand.
+pub const morning_out = journey([flight(:bos, "15 07:00", :sfo, "15 10:30", :heron, 300)])
+pub const evening_out = journey([flight(:bos, "15 18:00", :sfo, "15 21:30", :lark, 280)])
+
+pub const overnight_out = journey([
+  flight(:bos, "15 20:00", :den, "15 22:30", :lark, 100),
+  flight(:den, "16 06:30", :sfo, "16 08:15", :heron, 90),
+])
+
+pub const red_eye_back = journey([flight(:sfo, "16 22:00", :bos, "17 06:30", :kestrel, 200)])
+pub const morning_back = journey([flight(:sfo, "17 09:30", :bos, "17 18:00", :heron, 250)])
+pub const noon_back = journey([flight(:sfo, "17 12:00", :bos, "17 20:30", :lark, 260)])

@@ -1,0 +1,47 @@
+// What the traveler will accept.
+import ./clock { Time, hour, minutes_per_day }
+import ./journeys { Journey }
+import ./trips { Side, Trip }
+
+// A range of local times on any day, including both of its ends.
+pub data Hours { earliest: Int = 0, latest: Int = minutes_per_day } where earliest <= latest
+
+pub fn Hours.has(self, time: Time) -> Bool { @earliest <= time.minute_of_day() <= @latest }
+
+pub data LegHours { leaves: Hours = Hours {}, lands: Hours = Hours {} }
+
+// The defaults let everything through.
+pub data Filters {
+  outbound: LegHours = LegHours {},
+  inbound: LegHours = LegHours {},
+  max_stops: Int? = none,
+  avoids_overnight: Bool = false,
+  needs_one_airline: Bool = false,
+  min_hours_there: Int = 0,
+  budget: Int? = none,
+}
+
+pub fn Filters.hours(self, side: Side) -> edit LegHours {
+  if side == :outbound { @outbound } else { @inbound }
+}
+
+// Whether a journey passes the filters that don't depend on its partner.
+pub fn Filters.allow_leg(self, side: Side, journey: Journey) -> Bool {
+  hours = @hours(side)
+  if not hours.leaves.has(journey.leaves()) or not hours.lands.has(journey.lands()) { return false }
+  if @max_stops is some(most) and journey.stops() > most { return false }
+  not (@avoids_overnight and journey.has_overnight_wait())
+}
+
+pub fn Filters.allow(self, trip: Trip) -> Bool {
+  // However the filters are set, nobody is offered a return that leaves before they can catch it.
+  spec stay = trip.inbound.leaves().utc - trip.outbound.lands().utc
+  claim if result { stay >= trip.outbound.to().minimum_connection }
+  claim if result { stay >= @min_hours_there * 60 }
+  claim if result and @budget is some(budget) { trip.price() <= budget }
+
+  if not trip.can_be_flown() or trip.minutes_there() < @min_hours_there * hour { return false }
+  if @needs_one_airline and trip.sole_airline() is none { return false }
+  if @budget is some(most) and trip.price() > most { return false }
+  @allow_leg(:outbound, trip.outbound) and @allow_leg(:inbound, trip.inbound)
+}
