@@ -4,6 +4,7 @@ import ./airlines { Airline }
 import ./airports { Airport }
 import ./clock { Time }
 import ./journeys { Dollars, Flight, Journey }
+import ./offers { Choices }
 
 // Reads a date such as "2027-01-15".
 pub fn day(date: Str) -> Int {
@@ -58,3 +59,8 @@ pub const overnight_out = journey([
 pub const red_eye_back = journey([flight(:sfo, "16 22:00", :bos, "17 06:30", :kestrel, 200)])
 pub const morning_back = journey([flight(:sfo, "17 09:30", :bos, "17 18:00", :heron, 250)])
 pub const noon_back = journey([flight(:sfo, "17 12:00", :bos, "17 20:30", :lark, 260)])
+
+pub const weekend = Choices {
+  outbound: [morning_out, evening_out, overnight_out],
+  inbound: [red_eye_back, morning_back, noon_back],
+}

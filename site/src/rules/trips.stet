@@ -85,3 +85,10 @@ fn waking_minutes_before(time: Time) -> Int {
   today = time.minute_of_day().clamp(waking_starts, waking_ends) - waking_starts
   time.day() * (waking_ends - waking_starts) + today
 }
+
+// Of two trips at one price, the better has less traveling, and then more time there.
+pub fn Trip.is_better_than(self, other: Trip) -> Bool {
+  (price, other_price) = (@price(), other.price())
+  if price != other_price { return price < other_price }
+  (@minutes_traveling(), other.minutes_there()) < (other.minutes_traveling(), @minutes_there())
+}
