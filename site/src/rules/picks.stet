@@ -1,0 +1,89 @@
+// Picking a leg narrows the other list. Either leg may be picked first.
+import ./filters { Filters }
+import ./journeys { Journey }
+import ./offers { Choices, best_trip_with, offers }
+import ./trips { Side, Trip, pair }
+
+// `first` is the side that was picked first, which is the one that she cares about most.
+pub data Picks { outbound: Journey? = none, inbound: Journey? = none, first: Side = :inbound }
+
+pub fn Picks.on(self, side: Side) -> read Journey? {
+  if side == :outbound { @outbound } else { @inbound }
+}
+
+pub fn Picks.set(edit self, side: Side, journey: Journey) {
+  if @on(side.other()) is none { @first = side }
+  if side == :outbound { @outbound = journey } else { @inbound = journey }
+}
+
+pub fn Picks.clear(edit self, side: Side) {
+  if side == :outbound { @outbound = none } else { @inbound = none }
+  @first = side.other()
+}
+
+pub fn Picks.trip(self) -> Trip? { Trip { outbound: try @outbound, inbound: try @inbound } }
+
+// The journeys, the filters, and those of the picks that stand under them.
+pub type Board {
+  pub readonly choices: Choices,
+  pub readonly filters: Filters,
+  pub readonly picks: Picks,
+}
+  // A finished trip passes the filters.
+  claim if @picks.trip() is some(trip) { @filters.allow(trip) }
+
+// A pick that no trip can be made with is set aside. If two picks only rule out each other, the
+// one that was made first stands.
+pub fn Board.new(choices: Choices, filters: Filters, wanted: Picks) -> Board {
+  claim result.choices == choices and result.filters == filters
+  claim every side: Side {
+    result.picks.on(side) is none or result.picks.on(side) == wanted.on(side)
+  }
+
+  var picks = Picks {}
+  keep_if_possible(edit picks, wanted, wanted.first, choices, filters)
+  keep_if_possible(edit picks, wanted, wanted.first.other(), choices, filters)
+  Board { choices, filters, picks }
+}
+
+fn keep_if_possible(
+  edit kept: Picks,
+  wanted: Picks,
+  side: Side,
+  choices: Choices,
+  filters: Filters,
+) {
+  journey = wanted.on(side) else return
+  has_partner = best_trip_with(side, journey, partners(side, choices, kept), filters) is not none
+  if has_partner and choices.on(side).has(journey) { kept.set(side, journey) }
+}
+
+// What a journey on this side may be paired with.
+fn partners(side: Side, choices: Choices, picks: Picks) -> List<Journey> {
+  if picks.on(side.other()) is some(picked) { [picked] } else { choices.on(side.other()) }
+}
+
+// One side's list. Its own pick doesn't narrow it, so that she can change her mind.
+pub fn Board.list(self, side: Side) -> List<Trip> {
+  claim every offer in result {
+    @filters.allow(offer) and @choices.on(side).has(offer.leg(side))
+  }
+
+  claim every offer in result { @is_open(side.other(), offer.leg(side.other())) }
+  claim every journey in @choices.on(side) {
+    every partner in @choices.on(side.other()) {
+      trip = pair(side, journey, partner)
+      if @is_open(side.other(), partner) and @filters.allow(trip) {
+        result.any(it => it.leg(side) == journey)
+          and result.all(it => it.leg(side) != journey or it.price() <= trip.price())
+      }
+    }
+  }
+
+  offers(side, @choices.on(side), partners(side, @choices, @picks), @filters)
+}
+
+// Whether a journey is still in the running, which it isn't once another has been picked.
+spec fn Board.is_open(self, side: Side, journey: Journey) -> Bool {
+  if @picks.on(side) is some(picked) { journey == picked } else { @choices.on(side).has(journey) }
+}
