@@ -93,3 +93,8 @@ pub fn Journey.waits(self) -> List<Wait> {
 }
 
 pub fn Journey.has_overnight_wait(self) -> Bool { @waits().any(wait => wait.is_overnight()) }
+
+// Each flight's number and day, which is enough to find the journey in the timetable again.
+pub fn Journey.id(self) -> Text {
+  @flights.map(it => "{it.number}.{it.leaves.day()}").join("-")
+}

@@ -1,0 +1,27 @@
+/* The page fills the window, so that each list scrolls by itself and both stay in sight. */
+.app { display: grid; grid-template: auto minmax(0, 1fr) auto / minmax(0, 1fr); height: 100dvh; min-height: 36rem; }
+
+.masthead {
+  display: flex;
+  flex-wrap: wrap;
+  align-items: center;
+  justify-content: space-between;
+  gap: 0.75rem 1.5rem;
+  padding: 0.7rem 1.25rem 0.8rem;
+  background: linear-gradient(100deg, #111a38, #1b2750 60%, #43305c);
+  color: white;
+}
+
+h1 { font-size: 1.6rem; font-weight: 500; }
+h1 em { color: #ffb787; }
+hgroup p { margin: 0; font-size: 0.8rem; color: #c3cdea; }
+
+main { display: flex; gap: 1rem; padding: 0.85rem 1.25rem; }
+
+.lists {
+  flex: 1;
+  display: grid;
+  grid-template: minmax(0, 1fr) / repeat(2, minmax(0, 1fr));
+  gap: 0.85rem;
+  min-width: 0;
+}

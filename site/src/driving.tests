@@ -1,0 +1,23 @@
+// Helpers for the page tests. The test clock says Monday 1 March 2027, so the page opens on Boston
+// to San Francisco, from Friday the 5th to Sunday the 7th. The figures that the tests expect were
+// worked out from timetable.txt by hand or by a separate script, and not copied from the page.
+import test_tabs { BrowserTab, css }
+
+// Clicks the row with these times, in the list "outbound" or "inbound".
+pub fn choose(tab: BrowserTab, list: Str, times: Str) {
+  tab.click(css("#{list} .times", text: times))
+}
+
+pub fn times(tab: BrowserTab, list: Str) -> List<Text> { tab.texts(css("#{list} .times")) }
+pub fn prices(tab: BrowserTab, list: Str) -> List<Text> { tab.texts(css("#{list} .price")) }
+pub fn picked(tab: BrowserTab) -> List<Text> { tab.texts(css(".picked .times")) }
+
+// How many rows a list has, and the sum of their prices, which one wrong price would change.
+pub fn tally(tab: BrowserTab, list: Str) -> (Int, Int) {
+  amounts = prices(tab, list).filter_map(text => text.cut('$').1?.replace(",", "").to_int())
+  (amounts.size, amounts.sum())
+}
+
+pub const evening_nonstop = "Fri 17:50 → Fri 21:31"
+pub const red_eye = "Sat 22:40 → Sun 07:18"
+pub const sunday_nonstop = "Sun 08:05 → Sun 16:43"

@@ -1,0 +1,31 @@
+// What the traveler has asked for, and what follows from it.
+import locale
+import ./rules/filters { Filters }
+import ./rules/journeys { Journey }
+import ./rules/picks { Board, Picks }
+import ./rules/search { Search, next_weekend }
+import ./rules/trips { Side }
+
+pub var search = next_weekend(today())
+
+// This keeps a pick that the search or the filters have set aside, so that undoing that change
+// brings it back.
+pub var wanted = Picks {}
+
+live choices = @search.choices()
+pub live board = Board(@choices, Filters {}, @wanted)
+
+fn today() -> Int {
+  (locale.local_date(Clock.now()) else panic("the clock has no date")).day_number()
+}
+
+pub fn look_for(next: Search) { @search = next }
+
+// A pick that was set aside is forgotten here, or it could come back and push out the new one.
+pub fn pick(side: Side, journey: Journey) {
+  var picks = @board.picks
+  picks.set(side, journey)
+  @wanted = picks
+}
+
+pub fn unpick(side: Side) { @wanted.clear(side) }

@@ -1,0 +1,34 @@
+.leg {
+  display: flex;
+  flex-direction: column;
+  min-height: 0;
+  overflow: hidden;
+  border: 1px solid var(--border);
+  border-radius: 0.9rem;
+  background: var(--card);
+}
+
+header {
+  display: grid;
+  grid-template-columns: minmax(0, 1fr) auto;
+  align-items: center;
+  column-gap: 0.5rem;
+  padding: 0.65rem var(--row-padding) 0.5rem;
+}
+
+h2 { display: flex; align-items: baseline; gap: 0.45rem; font-size: 1.25rem; white-space: nowrap; }
+h2 :global(svg) { flex: none; align-self: center; color: var(--primary-text); }
+
+h2 small {
+  overflow: hidden;
+  font: 400 0.85rem var(--font-sans);
+  letter-spacing: 0;
+  text-overflow: ellipsis;
+  color: var(--muted-foreground);
+}
+
+.count { grid-column: 1; font-size: 0.78rem; color: var(--muted-foreground); }
+.narrowed { font-weight: 600; color: var(--primary-text); }
+
+.scroller { position: relative; flex: 1; overflow-y: auto; scrollbar-width: thin; }
+ul { margin: 0; padding: 0; list-style: none; }

@@ -1,0 +1,45 @@
+import icons { Icon }
+import ../finder
+import ../rules/journeys { Journey }
+import ../rules/trips { Side }
+import ../words
+import ./journey_row { JourneyRow }
+
+pub view JourneyList(side: Side) {
+  live offers =
+    finder.board.list(side).sorted_by(offer => (offer.price(), offer.leg(side).minutes()))
+  live total = finder.board.choices.on(side).size
+  live is_narrowed = finder.board.picks.on(side.other()) is not none
+
+  <section class="leg" id={side.name} aria-label={words.leg_title(side)}>
+    <header>
+      <h2>
+        <Icon name={if side == :outbound { icons.plane_takeoff } else { icons.plane_landing }}/>
+        "{words.leg_title(side)} "
+        <small>"{finder.search.from(side).city} to {finder.search.to(side).city}"</small>
+      </h2>
+      <p class="count" class.narrowed={@is_narrowed} role="status">
+        "{@offers.size} of {@total.with_noun("journey", "journeys")}"
+        if @is_narrowed { " with your {words.leg(side.other())}" }
+      </p>
+    </header>
+    <div class="scroller" id="rows-{side.name}">
+      <ul>
+        for offer in @offers key offer.leg(side).id() {
+          <JourneyRow side={side} offer={offer} on.choose={toggle(side, offer.leg(side))}/>
+        }
+      </ul>
+    </div>
+  </section>
+}
+
+fn toggle(side: Side, journey: Journey) {
+  if finder.board.picks.on(side) == journey {
+    finder.unpick(side)
+  } else {
+    finder.pick(side, journey)
+  }
+
+  // The other list has new rows and prices now, and its best are at the top.
+  Window.scroll("rows-{side.other().name}", 0, 0)
+}

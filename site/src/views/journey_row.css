@@ -1,0 +1,45 @@
+li { margin: 0; border-top: 1px solid var(--border); background: var(--card); }
+li:hover { background: var(--muted); }
+
+/* A pick stays in sight, however far its list is scrolled or reordered. */
+li.picked {
+  position: sticky;
+  inset-block: 0;
+  z-index: 2;
+  background: var(--selected);
+  box-shadow: inset 4px 0 var(--primary), 0 0 10px #0002;
+}
+
+.journey {
+  display: grid;
+  grid-template-columns: minmax(0, 1fr);
+  gap: 0.25rem;
+  width: 100%;
+  padding: 0.5rem var(--row-padding);
+  border-radius: 0;
+  background: none;
+  outline-offset: -2px;
+  font-variant-numeric: tabular-nums;
+  text-align: start;
+  cursor: pointer;
+}
+
+.headline { display: flex; align-items: baseline; gap: 0.65rem; white-space: nowrap; }
+.times b { font-size: 1.05rem; font-weight: 650; }
+small { font-size: 0.75rem; font-weight: 400; color: var(--muted-foreground); }
+.other-day { font-weight: 700; color: var(--primary-text); }
+.takes { font-size: 0.85rem; color: var(--muted-foreground); }
+.badge { align-self: center; }
+.price { margin-inline-start: auto; font-size: 1.1rem; font-weight: 700; }
+
+.notes {
+  display: flex;
+  justify-content: space-between;
+  gap: 0.75rem;
+  font-size: 0.75rem;
+  color: var(--muted-foreground);
+}
+
+.pairing { white-space: nowrap; }
+.overnight { font-weight: 600; color: var(--night-ink); }
+.saving { font-weight: 700; color: var(--success); }

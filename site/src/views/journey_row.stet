@@ -1,0 +1,55 @@
+import icons { Icon }
+import ../finder
+import ../rules/clock { Time }
+import ../rules/trips { Side, Trip }
+import ../words
+
+// One journey, and the lowest price of a round trip with it. `offer` is the trip that has that
+// price.
+pub view JourneyRow(side: Side, offer: Trip, on.choose) {
+  live journey = offer.leg(side)
+  live is_picked = finder.board.picks.on(side) == @journey
+  live is_exact = finder.board.picks.on(side.other()) is not none
+
+  <li class.picked={@is_picked}>
+    <button class="plain journey" aria-pressed={@is_picked} on.click={on.choose()}>
+      <span class="headline">
+        <span class="times">
+          <Stamp time={@journey.leaves()} usual_day={finder.search.day(side)}/>
+          <span class="muted">" → "</span>
+          <Stamp time={@journey.lands()} usual_day={finder.search.day(side)}/>
+        </span>
+        <span class="takes">{words.duration(@journey.minutes())}</span>
+        if @is_picked {
+          <span class="badge primary"><Icon name={icons.check}/>"Picked"</span>
+        }
+        <span class="price">
+          if not @is_exact { <small>"from "</small> }
+          {words.dollars(offer.price())}
+        </span>
+      </span>
+      <span class="notes">
+        <span class="route">
+          "{words.airlines(@journey)} · {words.stops(@journey)}"
+          if @journey.has_overnight_wait() { <span class="overnight">" · overnight"</span> }
+        </span>
+        <span class="pairing">
+          if offer.sole_airline() is some(airline) {
+            <span class="saving">"{airline.discount}% off "</span>
+          }
+          if @is_exact {
+            "with your {words.leg(side.other())}"
+          } else {
+            "with {words.day_and_time(offer.leg(side.other()).leaves())} {words.leg(side.other())}"
+          }
+        </span>
+      </span>
+    </button>
+  </li>
+}
+
+// A day that isn't the one she searched for stands out, since it's easy to miss.
+view Stamp(time: Time, usual_day: Int) {
+  <small class.other-day={time.day() != usual_day}>"{words.short_day(time.day())} "</small>
+  <b>{words.local_time(time)}</b>
+}

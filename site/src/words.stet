@@ -1,0 +1,60 @@
+// How the page writes times, dates, prices and journeys.
+import time
+import ./rules/clock { Time, hour, weekday }
+import ./rules/journeys { Journey }
+import ./rules/trips { Side }
+
+const weekdays = ["Monday", "Tuesday", "Wednesday", "Thursday", "Friday", "Saturday", "Sunday"]
+const months = ["Jan", "Feb", "Mar", "Apr", "May", "Jun", "Jul", "Aug", "Sep", "Oct", "Nov", "Dec"]
+
+pub fn day_name(day: Int) -> Text { weekdays[weekday(day)] }
+pub fn short_day(day: Int) -> Text { weekdays[weekday(day)].first_bytes(3) }
+
+pub fn date(day: Int) -> Text {
+  found = time.Date.from_day_number(day)
+  "{short_day(day)} {found.day} {months[found.month - 1]}"
+}
+
+pub fn time_of_day(minute: Int) -> Text {
+  "{(minute / hour).zero_pad(2)}:{(minute % hour).zero_pad(2)}"
+}
+
+pub fn local_time(at: Time) -> Text { time_of_day(at.minute_of_day()) }
+pub fn day_and_time(at: Time) -> Text { "{short_day(at.day())} {local_time(at)}" }
+
+pub fn duration(minutes: Int) -> Text {
+  if minutes < hour { return "{minutes}m" }
+  if minutes % hour == 0 {
+    "{minutes / hour}h"
+  } else {
+    "{minutes / hour}h {(minutes % hour).zero_pad(2)}m"
+  }
+}
+
+pub fn dollars(amount: Int) -> Text { "${amount.with_commas()}" }
+
+pub fn leg(side: Side) -> Str {
+  if side == :outbound { "outbound" } else { "return" }
+}
+
+pub fn leg_title(side: Side) -> Str {
+  if side == :outbound { "Outbound" } else { "Return" }
+}
+
+pub fn airlines(journey: Journey) -> Text {
+  var titles = List<Text>()
+  for flight in journey.flights {
+    if not titles.has(flight.airline.title) { titles.push(flight.airline.title) }
+  }
+
+  titles.join(" + ")
+}
+
+pub fn stops(journey: Journey) -> Text {
+  if journey.stops() == 0 { return "Nonstop" }
+  journey.waits().map(wait => "{wait.airport.code()} {duration(wait.minutes())}").join(", ")
+}
+
+expect [0, 45, 60, 65, 2820].map(duration) == ["0m", "45m", "1h", "1h 05m", "47h"]
+expect date(20_835) == "Sun 17 Jan"
+expect dollars(1250) == "$1,250"
