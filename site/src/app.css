@@ -17,6 +17,7 @@ h1 em { color: #ffb787; }
 hgroup p { margin: 0; font-size: 0.8rem; color: #c3cdea; }
 
 main { display: flex; gap: 1rem; padding: 0.85rem 1.25rem; }
+aside { flex: none; width: 15.5rem; margin: -0.25rem; padding: 0.25rem; overflow-y: auto; scrollbar-width: thin; }
 
 .lists {
   flex: 1;

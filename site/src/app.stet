@@ -1,5 +1,6 @@
 import site
 import ./rules/trips { Side }
+import ./views/filter_panel { FilterPanel }
 import ./views/journey_list { JourneyList }
 import ./views/search_form { SearchForm }
 
@@ -15,6 +16,7 @@ view Page() {
       <SearchForm/>
     </header>
     <main>
+      <aside aria-label="Filters"><FilterPanel/></aside>
       <div class="lists">
         for side in Side.all { <JourneyList side={side}/> }
       </div>

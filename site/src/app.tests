@@ -5,6 +5,7 @@ with test_tabs
 
 test "each row has its lowest price, and names the partner that gives it" {
   tab = open_tab("/")
+  tab.click("Clear filters")
   expect tally(tab, "outbound") == (76, 37_146)
   expect tally(tab, "inbound") == (76, 39_913)
   expect tab.texts(css("#outbound .headline"))[0] == "Fri 18:20 → Sat 08:16 16h 56m from $355"
@@ -14,6 +15,7 @@ test "each row has its lowest price, and names the partner that gives it" {
 
 test "either pick narrows the other list, and a second click takes it back" {
   tab = open_tab("/")
+  tab.click("Clear filters")
   tab.type("Destination", "jfk")
   tab.type("Be home on", "2027-03-05")
   expect prices(tab, "outbound") == ["from $109", "from $111", "from $122", "from $125"]

@@ -7,19 +7,21 @@ import ./rules/search { Search, next_weekend }
 import ./rules/trips { Side }
 
 pub var search = next_weekend(today())
+pub var filters = Filters { min_hours_there: 24 }
 
 // This keeps a pick that the search or the filters have set aside, so that undoing that change
 // brings it back.
 pub var wanted = Picks {}
 
 live choices = @search.choices()
-pub live board = Board(@choices, Filters {}, @wanted)
+pub live board = Board(@choices, @filters, @wanted)
 
 fn today() -> Int {
   (locale.local_date(Clock.now()) else panic("the clock has no date")).day_number()
 }
 
 pub fn look_for(next: Search) { @search = next }
+pub fn filter_by(next: Filters) { @filters = next }
 
 // A pick that was set aside is forgotten here, or it could come back and push out the new one.
 pub fn pick(side: Side, journey: Journey) {

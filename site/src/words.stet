@@ -1,6 +1,7 @@
 // How the page writes times, dates, prices and journeys.
 import time
-import ./rules/clock { Time, hour, weekday }
+import ./rules/clock { Time, hour, minutes_per_day, weekday }
+import ./rules/filters { Hours }
 import ./rules/journeys { Journey }
 import ./rules/trips { Side }
 
@@ -21,6 +22,16 @@ pub fn time_of_day(minute: Int) -> Text {
 
 pub fn local_time(at: Time) -> Text { time_of_day(at.minute_of_day()) }
 pub fn day_and_time(at: Time) -> Text { "{short_day(at.day())} {local_time(at)}" }
+
+pub fn hours(range: Hours) -> Text {
+  (earliest, latest) = (time_of_day(range.earliest), time_of_day(range.latest))
+  match (range.earliest > 0, range.latest < minutes_per_day) {
+    (false, false) => "any time"
+    (false, true) => "by {latest}"
+    (true, false) => "from {earliest}"
+    (true, true) => "{earliest} to {latest}"
+  }
+}
 
 pub fn duration(minutes: Int) -> Text {
   if minutes < hour { return "{minutes}m" }

@@ -21,8 +21,15 @@ pub data Filters {
   budget: Int? = none,
 }
 
-pub fn Filters.hours(self, side: Side) -> edit LegHours {
+pub fn Filters.hours(self, side: Side) -> LegHours {
   if side == :outbound { @outbound } else { @inbound }
+}
+
+pub fn Filters.with_hours(self, side: Side, hours: LegHours) -> Filters {
+  match side {
+    :outbound => Filters { ..self, outbound: hours }
+    :inbound => Filters { ..self, inbound: hours }
+  }
 }
 
 // Whether a journey passes the filters that don't depend on its partner.
@@ -44,4 +51,16 @@ pub fn Filters.allow(self, trip: Trip) -> Bool {
   if @needs_one_airline and trip.sole_airline() is none { return false }
   if @budget is some(most) and trip.price() > most { return false }
   @allow_leg(:outbound, trip.outbound) and @allow_leg(:inbound, trip.inbound)
+}
+
+pub const dinner_time = 18 * hour
+
+pub fn Filters.is_home_by_dinner(self) -> Bool { @inbound.lands.latest <= dinner_time }
+
+pub fn Filters.with_home_by_dinner(self, is_wanted: Bool) -> Filters {
+  claim result.is_home_by_dinner() == is_wanted
+
+  latest = if is_wanted { dinner_time } else { minutes_per_day }
+  earliest = if @inbound.lands.earliest < latest { @inbound.lands.earliest } else { 0 }
+  @with_hours(:inbound, LegHours { ..@inbound, lands: Hours { earliest, latest } })
 }

@@ -7,7 +7,7 @@ import ./trips { Side, Trip, pair }
 // The journeys to choose among.
 pub data Choices { outbound: List<Journey>, inbound: List<Journey> }
 
-pub fn Choices.on(self, side: Side) -> edit List<Journey> {
+pub fn Choices.on(self, side: Side) -> read List<Journey> {
   if side == :outbound { @outbound } else { @inbound }
 }
 

@@ -32,3 +32,15 @@ h2 small {
 
 .scroller { position: relative; flex: 1; overflow-y: auto; scrollbar-width: thin; }
 ul { margin: 0; padding: 0; list-style: none; }
+
+.set-aside {
+  display: flex;
+  align-items: center;
+  justify-content: space-between;
+  gap: 0.75rem;
+  padding: 0.45rem var(--row-padding);
+  background: var(--warning-soft);
+  font-size: 0.8rem;
+}
+
+.set-aside button { flex: none; }

@@ -23,6 +23,7 @@ pub view JourneyList(side: Side) {
         if @is_narrowed { " with your {words.leg(side.other())}" }
       </p>
     </header>
+    <SetAside side={side}/>
     <div class="scroller" id="rows-{side.name}">
       <ul>
         for offer in @offers key offer.leg(side).id() {
@@ -31,6 +32,21 @@ pub view JourneyList(side: Side) {
       </ul>
     </div>
   </section>
+}
+
+// Says what became of a pick that the filters rule out.
+view SetAside(side: Side) {
+  journey = finder.wanted.on(side) else return
+
+  if finder.board.picks.on(side) is none and finder.board.choices.on(side).has(journey) {
+    <p class="set-aside" role="status">
+      <span>
+        "Your {words.day_and_time(journey.leaves())} {words.leg(side)} no longer fits. "
+        "It comes back if you loosen the filters."
+      </span>
+      <button class="small" on.click={finder.unpick(side)}>"Forget it"</button>
+    </p>
+  }
 }
 
 fn toggle(side: Side, journey: Journey) {

@@ -1,0 +1,82 @@
+import test_tabs { css, open_tab }
+import ./driving { choose, evening_nonstop, picked, red_eye, sunday_nonstop, tally }
+
+with test_tabs
+
+test "the page opens asking for a day at the destination, so a pick narrows the other list" {
+  tab = open_tab("/")
+  expect (tally(tab, "outbound"), tally(tab, "inbound")) == ((60, 32_528), (55, 29_353))
+  choose(tab, "inbound", red_eye)
+  expect (tally(tab, "outbound"), tally(tab, "inbound")) == ((19, 9460), (55, 29_353))
+}
+
+test "each switch reprices both lists" {
+  (label, outbound, inbound) = each(
+    ("Nonstop", (2, 905), (2, 1036)),
+    ("Up to 1", (23, 10_635), (25, 11_847)),
+    ("No overnight waits", (30, 15_353), (31, 16_660)),
+    ("One airline throughout", (22, 10_198), (25, 11_849)),
+    ("Home by Sunday dinner Land by 18:00", (30, 15_357), (33, 16_899)),
+    ("Clear filters", (76, 37_146), (76, 39_913)),
+  )
+  tab = open_tab("/")
+  tab.click(label)
+  expect (tally(tab, "outbound"), tally(tab, "inbound")) == (outbound, inbound)
+}
+
+test "each slider and the budget reprice both lists" {
+  (label, typed, outbound, inbound) = each(
+    ("Leave BOS, earliest", "1020", (13, 6620), (30, 17_213)),
+    ("Land at SFO, latest", "720", (33, 18_443), (55, 29_399)),
+    ("Leave SFO, latest", "720", (36, 19_748), (17, 9346)),
+    ("Land at BOS, latest", "1080", (30, 15_357), (33, 16_899)),
+    ("Most to pay, in $", "450", (11, 4743), (8, 3370)),
+  )
+  tab = open_tab("/")
+  tab.type(label, typed)
+  expect (tally(tab, "outbound"), tally(tab, "inbound")) == (outbound, inbound)
+}
+
+test "emptying the budget lifts it" {
+  tab = open_tab("/")
+  tab.type("Most to pay, in $", "450")
+  tab.type("Most to pay, in $", "")
+  expect tally(tab, "outbound") == (60, 32_528)
+}
+
+test "the dinner switch and its slider follow each other" {
+  tab = open_tab("/")
+  tab.click(css(".dinner input"))
+  expect tab.value("Land at BOS, latest") == "1080"
+  expect tab.texts(css(".reading")).has("Land at BOS by 18:00")
+  tab.type("Land at BOS, latest", "1110")
+  expect not tab.is_checked(css(".dinner input"))
+  tab.click("Clear filters")
+  expect tab.value("Land at BOS, latest") == "1440"
+}
+
+test "a filter sets the later pick aside, and gives it back when it's loosened" {
+  tab = open_tab("/")
+  choose(tab, "inbound", red_eye)
+  choose(tab, "outbound", evening_nonstop)
+  tab.type("Least hours there", "26")
+  expect picked(tab) == [red_eye]
+  expect tab.has_text(css(".set-aside"), "Your Fri 17:50 outbound no longer fits.")
+
+  tab.type("Least hours there", "25")
+  expect picked(tab) == [evening_nonstop, red_eye] and tab.count(css(".set-aside")) == 0
+
+  tab.type("Least hours there", "26")
+  tab.click("Forget it")
+  tab.type("Least hours there", "25")
+  expect picked(tab) == [red_eye]
+}
+
+test "a pick that was set aside doesn't come back once she has picked again" {
+  tab = open_tab("/")
+  choose(tab, "inbound", sunday_nonstop)
+  tab.type("Land at BOS, latest", "720")
+  choose(tab, "outbound", evening_nonstop)
+  tab.click("Clear filters")
+  expect picked(tab) == [evening_nonstop]
+}
