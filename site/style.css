@@ -5,8 +5,19 @@
 :root {
   --font-heading: "Iowan Old Style", "Palatino Linotype", Palatino, Georgia, serif;
   --row-padding: 0.9rem;
+  --gutter: 2rem;
   --paper: light-dark(#f6f2ea, #12131a);
+  --day: light-dark(#fff0c7, #4a4026);
+  --night: light-dark(#dadef7, #292e5c);
   --night-ink: light-dark(#4248a8, #aab2ff);
 }
 
 body { background: var(--paper); }
+h1, h2, h3, p { margin: 0; }
+
+.airline-heron { --airline: #2f68b8; }
+.airline-ibis { --airline: #c0395a; }
+.airline-kestrel { --airline: #a8650c; }
+.airline-lark { --airline: #2c8054; }
+.airline-petrel { --airline: #7a4fbd; }
+.airline-tern { --airline: #0d7f8c; }

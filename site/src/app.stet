@@ -1,4 +1,5 @@
 import site
+import widgets/tooltips { Tooltips }
 import ./rules/trips { Side }
 import ./views/filter_panel { FilterPanel }
 import ./views/journey_list { JourneyList }
@@ -21,5 +22,6 @@ view Page() {
         for side in Side.all { <JourneyList side={side}/> }
       </div>
     </main>
+    <Tooltips/>
   </div>
 }

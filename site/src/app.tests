@@ -70,3 +70,13 @@ test "leaving after the day home moves the whole trip, whatever was typed on the
   // The clocks go back during this red-eye, which takes as long as ever.
   expect tab.texts(css(".headline")).any(it => it.starts_with("Sat 22:40 → Sun 06:18 5h 38m"))
 }
+
+test "each list has its own order" {
+  tab = open_tab("/")
+  tab.type("Order of the outbound list", "quickest")
+  tab.type("Order of the return list", "leaves_last")
+  expect times(tab, "outbound")[..2] == ["Fri 07:35 → Fri 11:16", evening_nonstop]
+  expect times(tab, "inbound")[0] == "Sun 13:05 → Sun 23:44"
+  tab.type("Order of the outbound list", "lands_first")
+  expect times(tab, "outbound")[..2] == ["Fri 07:35 → Fri 11:16", "Fri 06:25 → Fri 11:26"]
+}

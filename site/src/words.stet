@@ -2,7 +2,7 @@
 import time
 import ./rules/clock { Time, hour, minutes_per_day, weekday }
 import ./rules/filters { Hours }
-import ./rules/journeys { Journey }
+import ./rules/journeys { Flight, Journey, Wait }
 import ./rules/trips { Side }
 
 const weekdays = ["Monday", "Tuesday", "Wednesday", "Thursday", "Friday", "Saturday", "Sunday"]
@@ -64,6 +64,17 @@ pub fn airlines(journey: Journey) -> Text {
 pub fn stops(journey: Journey) -> Text {
   if journey.stops() == 0 { return "Nonstop" }
   journey.waits().map(wait => "{wait.airport.code()} {duration(wait.minutes())}").join(", ")
+}
+
+pub fn flight(flown: Flight) -> Text {
+  leaves = "{flown.from.code()} {local_time(flown.leaves)}"
+  "{flown.airline.title} {flown.number}: {leaves} → {flown.to.code()} {local_time(flown.lands)}"
+}
+
+pub fn wait(stop: Wait) -> Text {
+  kind = if stop.is_overnight() { "overnight" } else { "to change" }
+  minimum = duration(stop.airport.minimum_connection)
+  "{duration(stop.minutes())} {kind} in {stop.airport.city}, where the minimum is {minimum}"
 }
 
 expect [0, 45, 60, 65, 2820].map(duration) == ["0m", "45m", "1h", "1h 05m", "47h"]

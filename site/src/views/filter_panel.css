@@ -1,7 +1,8 @@
 .panel { display: grid; grid-template-columns: minmax(0, 1fr); gap: 0.85rem; font-size: 0.85rem; }
-section { display: grid; grid-template-columns: minmax(0, 1fr); gap: 0.3rem; }
+section { display: grid; grid-template-columns: minmax(0, 1fr); gap: 0.4rem; }
 label { font-size: inherit; font-weight: 400; }
 input[type="range"] { display: block; width: 100%; }
+.panel :global(input[type="range"]) { height: 1.5rem; min-height: 0; }
 
 h3 {
   font: 700 0.68rem var(--font-sans);
@@ -23,7 +24,6 @@ h3 {
 }
 
 .dinner:has(:checked) { border-color: var(--primary); background: var(--selected); }
-.dinner :global(svg) { flex: none; color: var(--primary-text); }
 .dinner span { flex: 1; }
 .dinner small { display: block; color: var(--muted-foreground); }
 

@@ -1,4 +1,3 @@
-import icons { Icon }
 import widgets/range_slider { Range, Slider }
 import ../finder { filter_by }
 import ../rules/clock { minutes_per_day }
@@ -14,7 +13,6 @@ pub view FilterPanel() {
 
   <div class="panel">
     <label class="dinner">
-      <Icon name={icons.utensils}/>
       <span>
         <b>"Home by {words.day_name(finder.search.home_day)} dinner"</b>
         <small>" Land by {words.time_of_day(dinner_time)}"</small>

@@ -12,8 +12,8 @@ header {
   display: grid;
   grid-template-columns: minmax(0, 1fr) auto;
   align-items: center;
-  column-gap: 0.5rem;
-  padding: 0.65rem var(--row-padding) 0.5rem;
+  gap: 0 0.5rem;
+  padding: 0.6rem var(--row-padding) 0.35rem;
 }
 
 h2 { display: flex; align-items: baseline; gap: 0.45rem; font-size: 1.25rem; white-space: nowrap; }
@@ -30,7 +30,31 @@ h2 small {
 .count { grid-column: 1; font-size: 0.78rem; color: var(--muted-foreground); }
 .narrowed { font-weight: 600; color: var(--primary-text); }
 
-.scroller { position: relative; flex: 1; overflow-y: auto; scrollbar-width: thin; }
+select { grid-area: 1 / 2 / 3; font-size: 0.82rem; }
+
+.scroller {
+  --rulers-height: 2.85rem;
+  position: relative;
+  flex: 1;
+  overflow-y: auto;
+  /* This keeps the row that has the focus clear of the rulers and of a picked row. */
+  scroll-padding-block: 8rem 5rem;
+  scrollbar-width: thin;
+}
+
+.rulers {
+  position: sticky;
+  top: 0;
+  z-index: 3;
+  display: grid;
+  align-content: center;
+  gap: 2px;
+  height: var(--rulers-height);
+  padding-inline: var(--row-padding);
+  border-bottom: 1px solid var(--border);
+  background: var(--card);
+}
+
 ul { margin: 0; padding: 0; list-style: none; }
 
 .set-aside {

@@ -1,13 +1,18 @@
 import icons { Icon }
 import ../finder
+import ../rules/axis { Axis }
 import ../rules/journeys { Journey }
+import ../rules/ordering { Order }
 import ../rules/trips { Side }
 import ../words
 import ./journey_row { JourneyRow }
+import ./timeline { Ruler }
 
 pub view JourneyList(side: Side) {
-  live offers =
-    finder.board.list(side).sorted_by(offer => (offer.price(), offer.leg(side).minutes()))
+  var order = Order.cheapest
+
+  live offers = @order.sort(side, finder.board.list(side))
+  live axis = Axis.around(@offers.map(offer => offer.leg(side)))
   live total = finder.board.choices.on(side).size
   live is_narrowed = finder.board.picks.on(side.other()) is not none
 
@@ -22,14 +27,32 @@ pub view JourneyList(side: Side) {
         "{@offers.size} of {@total.with_noun("journey", "journeys")}"
         if @is_narrowed { " with your {words.leg(side.other())}" }
       </p>
+      <select
+        aria-label="Order of the {words.leg(side)} list"
+        value={edit @order}
+        on.change={scroll_to_top(side)}
+      >
+        for choice in Order.all { <option value={choice.name}>{choice.label}</option> }
+      </select>
     </header>
     <SetAside side={side}/>
     <div class="scroller" id="rows-{side.name}">
-      <ul>
-        for offer in @offers key offer.leg(side).id() {
-          <JourneyRow side={side} offer={offer} on.choose={toggle(side, offer.leg(side))}/>
-        }
-      </ul>
+      if @axis is some(axis) {
+        <div class="rulers">
+          <Ruler axis={axis} airport={finder.search.from(side)}/>
+          <Ruler axis={axis} airport={finder.search.to(side)}/>
+        </div>
+        <ul>
+          for offer in @offers key offer.leg(side).id() {
+            <JourneyRow
+              side={side}
+              offer={offer}
+              axis={axis}
+              on.choose={toggle(side, offer.leg(side))}
+            />
+          }
+        </ul>
+      }
     </div>
   </section>
 }
@@ -57,5 +80,7 @@ fn toggle(side: Side, journey: Journey) {
   }
 
   // The other list has new rows and prices now, and its best are at the top.
-  Window.scroll("rows-{side.other().name}", 0, 0)
+  scroll_to_top(side.other())
 }
+
+fn scroll_to_top(side: Side) { Window.scroll("rows-{side.name}", 0, 0) }

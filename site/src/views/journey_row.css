@@ -1,21 +1,22 @@
-li { margin: 0; border-top: 1px solid var(--border); background: var(--card); }
-li:hover { background: var(--muted); }
+li { --row-background: var(--card); margin: 0; border-bottom: 1px solid var(--border); background: var(--row-background); }
+li:hover { --row-background: var(--muted); }
 
 /* A pick stays in sight, however far its list is scrolled or reordered. */
 li.picked {
   position: sticky;
-  inset-block: 0;
+  inset-block: var(--rulers-height) 0;
   z-index: 2;
-  background: var(--selected);
+  --row-background: var(--selected);
   box-shadow: inset 4px 0 var(--primary), 0 0 10px #0002;
 }
 
 .journey {
+  position: relative;
   display: grid;
   grid-template-columns: minmax(0, 1fr);
-  gap: 0.25rem;
+  gap: 0.15rem;
   width: 100%;
-  padding: 0.5rem var(--row-padding);
+  padding: 0.45rem var(--row-padding) 0.45rem calc(var(--row-padding) + var(--gutter));
   border-radius: 0;
   background: none;
   outline-offset: -2px;
@@ -23,6 +24,21 @@ li.picked {
   text-align: start;
   cursor: pointer;
 }
+
+.tick-box {
+  position: absolute;
+  inset: calc(50% - 0.6rem) auto auto var(--row-padding);
+  display: grid;
+  place-content: center;
+  width: 1.2rem;
+  height: 1.2rem;
+  border: 1.5px solid var(--input);
+  border-radius: 50%;
+}
+
+.tick-box :global(svg) { width: 0.8rem; height: 0.8rem; stroke-width: 3.5; }
+li:hover .tick-box { border-color: var(--primary); }
+.picked .tick-box { border-color: var(--primary); background: var(--primary); color: var(--primary-foreground); }
 
 .headline { display: flex; align-items: baseline; gap: 0.65rem; white-space: nowrap; }
 .times b { font-size: 1.05rem; font-weight: 650; }

@@ -1,18 +1,23 @@
 import icons { Icon }
 import ../finder
+import ../rules/axis { Axis }
 import ../rules/clock { Time }
 import ../rules/trips { Side, Trip }
 import ../words
+import ./timeline { Track }
 
 // One journey, and the lowest price of a round trip with it. `offer` is the trip that has that
 // price.
-pub view JourneyRow(side: Side, offer: Trip, on.choose) {
+pub view JourneyRow(side: Side, offer: Trip, axis: Axis, on.choose) {
   live journey = offer.leg(side)
   live is_picked = finder.board.picks.on(side) == @journey
   live is_exact = finder.board.picks.on(side.other()) is not none
 
   <li class.picked={@is_picked}>
     <button class="plain journey" aria-pressed={@is_picked} on.click={on.choose()}>
+      <span class="tick-box">
+        if @is_picked { <Icon name={icons.check}/> }
+      </span>
       <span class="headline">
         <span class="times">
           <Stamp time={@journey.leaves()} usual_day={finder.search.day(side)}/>
@@ -20,14 +25,12 @@ pub view JourneyRow(side: Side, offer: Trip, on.choose) {
           <Stamp time={@journey.lands()} usual_day={finder.search.day(side)}/>
         </span>
         <span class="takes">{words.duration(@journey.minutes())}</span>
-        if @is_picked {
-          <span class="badge primary"><Icon name={icons.check}/>"Picked"</span>
-        }
         <span class="price">
           if not @is_exact { <small>"from "</small> }
           {words.dollars(offer.price())}
         </span>
       </span>
+      <Track axis={axis} journey={@journey}/>
       <span class="notes">
         <span class="route">
           "{words.airlines(@journey)} · {words.stops(@journey)}"
