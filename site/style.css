@@ -7,8 +7,8 @@
   --row-padding: 0.9rem;
   --gutter: 2rem;
   --paper: light-dark(#f6f2ea, #12131a);
-  --day: light-dark(#fff0c7, #4a4026);
-  --night: light-dark(#dadef7, #292e5c);
+  --day: light-dark(#fff0c7, #6b5a2a);
+  --night: light-dark(#dadef7, #323a78);
   --night-ink: light-dark(#4248a8, #aab2ff);
 }
 

@@ -4,6 +4,7 @@ import ./rules/trips { Side }
 import ./views/filter_panel { FilterPanel }
 import ./views/journey_list { JourneyList }
 import ./views/search_form { SearchForm }
+import ./views/trip_bar { TripBar }
 
 const config = site.Config { base: "./" }
 
@@ -22,6 +23,7 @@ view Page() {
         for side in Side.all { <JourneyList side={side}/> }
       </div>
     </main>
+    <footer><TripBar/></footer>
     <Tooltips/>
   </div>
 }

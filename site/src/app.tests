@@ -80,3 +80,38 @@ test "each list has its own order" {
   tab.type("Order of the outbound list", "lands_first")
   expect times(tab, "outbound")[..2] == ["Fri 07:35 → Fri 11:16", "Fri 06:25 → Fri 11:26"]
 }
+
+test "the bar follows the trip from the first pick to the last" {
+  tab = open_tab("/")
+  expect tab.texts(css(".total")) == ["Trips from $371"]
+  choose(tab, "outbound", evening_nonstop)
+  expect tab.texts(css(".stay p, .total")) == ["Now pick your return.", "Trips from $455"]
+  expect tab.is_disabled("Itinerary")
+
+  // Heron takes 15% off $316 and $379.
+  choose(tab, "inbound", sunday_nonstop)
+  expect tab.texts(css(".stay p, .total")) == ["34h 34m in San Francisco", "Round trip $591"]
+  expect tab.texts(css(".slot b")) == [evening_nonstop, sunday_nonstop]
+
+  tab.click("Unpick the outbound")
+  expect tab.texts(css(".stay p, .total")) == ["Now pick your outbound.", "Trips from $580"]
+}
+
+test "the itinerary has each flight in its local time, and how the price is made up" {
+  tab = open_tab("/")
+  choose(tab, "outbound", "Fri 06:25 → Fri 11:26")
+  choose(tab, "inbound", "Sat 19:30 → Sun 05:47")
+  tab.click("Itinerary")
+  expect tab.texts(css(".legs section:last-child p")) == [
+    "19:30 San Francisco Sat 6 Mar, UTC−8",
+    "Lark 832 · 2h 34m · $81",
+    "23:04 Denver Sat 6 Mar, UTC−7",
+    "51m to change in Denver, where the minimum is 35m",
+    "23:55 Denver Sat 6 Mar, UTC−7",
+    "Lark 803 · 3h 52m · $93",
+    "05:47 Boston Sun 7 Mar, UTC−5",
+  ]
+  expect tab.texts(css(".stats dd")) == ["32h 04m", "$403", "−$32", "$371"]
+  tab.press("escape")
+  expect tab.count(role(:dialog)) == 0
+}

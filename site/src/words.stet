@@ -42,6 +42,16 @@ pub fn duration(minutes: Int) -> Text {
   }
 }
 
+pub fn utc_offset(minutes: Int) -> Text {
+  if minutes == 0 { return "UTC" }
+  (sign, size) = (if minutes < 0 { "−" } else { "+" }, minutes.abs())
+  if size % hour == 0 { "UTC{sign}{size / hour}" } else { "UTC{sign}{size / hour}:{size % hour}" }
+}
+
+pub fn times(journey: Journey) -> Text {
+  "{day_and_time(journey.leaves())} → {day_and_time(journey.lands())}"
+}
+
 pub fn dollars(amount: Int) -> Text { "${amount.with_commas()}" }
 
 pub fn leg(side: Side) -> Str {
@@ -80,3 +90,4 @@ pub fn wait(stop: Wait) -> Text {
 expect [0, 45, 60, 65, 2820].map(duration) == ["0m", "45m", "1h", "1h 05m", "47h"]
 expect date(20_835) == "Sun 17 Jan"
 expect dollars(1250) == "$1,250"
+expect [-480, 0, 345].map(utc_offset) == ["UTC−8", "UTC", "UTC+5:45"]

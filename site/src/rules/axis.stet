@@ -2,7 +2,7 @@
 import ./airports { Airport }
 import ./clock { Time, hour, minutes_per_day }
 import ./journeys { Journey }
-import ./trips { waking_ends, waking_starts }
+import ./trips { Trip, waking_ends, waking_starts }
 
 pub data Axis { start: Int, end: Int } where start < end
 
@@ -15,6 +15,13 @@ pub fn Axis.around(journeys: [Journey]) -> Axis? {
   end = try journeys.map(it => it.lands().utc).max()
   Axis { start: start - 30, end: end + 30 }
 }
+
+pub fn Axis.of_trip(trip: Trip) -> Axis {
+  Axis { start: trip.outbound.leaves().utc, end: trip.inbound.lands().utc }
+}
+
+// Beyond a month, a night would be too thin to see.
+pub fn Axis.shows_days(self) -> Bool { @end - @start <= 31 * minutes_per_day }
 
 pub fn Axis.percent(self, time: Time) -> F64 {
   F64(time.utc.clamp(@start, @end) - @start) * 100.0 / F64(@end - @start)

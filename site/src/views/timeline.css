@@ -23,6 +23,11 @@
 .wait span { padding: 0 3px; border-radius: 3px; background: var(--row-background, var(--card)); }
 .overnight, .overnight span { background: var(--night); color: var(--night-ink); }
 
+.ribbon { position: relative; display: grid; }
+.ribbon .sky { position: absolute; inset-block: 0; }
+.ribbon .track { grid-area: 1 / 1; pointer-events: none; }
+.ribbon .track > * { pointer-events: auto; transition: none; }
+
 /* A label is left out where it wouldn't fit. */
 @container (width < 2.35rem) {
   .flight span, .wait span, .tick span { display: none; }

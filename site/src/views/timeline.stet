@@ -2,6 +2,7 @@
 import ../rules/airports { Airport }
 import ../rules/axis { Axis, Span }
 import ../rules/journeys { Journey }
+import ../rules/trips { Trip }
 import ../words
 
 // One city's clock along an axis, with its nights shaded.
@@ -44,6 +45,22 @@ pub view Track(axis: Axis, journey: Journey) {
         <span>{flight.airline.title}</span>
       </Piece>
     }
+  </span>
+}
+
+// A whole trip: the way out, the days and nights at the destination, and the way back.
+pub view Ribbon(axis: Axis, trip: Trip) {
+  (lands, leaves) = (trip.outbound.lands(), trip.inbound.leaves())
+  stay = Axis { start: lands.utc, end: leaves.utc }
+
+  <span class="ribbon" aria-hidden="true">
+    <Piece at={axis.span(lands, leaves)} class="sky">
+      if stay.shows_days() {
+        for i, night in stay.nights(trip.outbound.to()) key i { <Piece at={night} class="night"/> }
+      }
+    </Piece>
+    <Track axis={axis} journey={trip.outbound}/>
+    <Track axis={axis} journey={trip.inbound}/>
   </span>
 }
 
