@@ -14,6 +14,7 @@
 
 body { background: var(--paper); }
 h1, h2, h3, p { margin: 0; }
+.toasts { --toasts-inset: auto 1.25rem 8rem auto; }
 
 .airline-heron { --airline: #2f68b8; }
 .airline-ibis { --airline: #c0395a; }

@@ -1,8 +1,10 @@
 import site
+import widgets/toasts { ToastList }
 import widgets/tooltips { Tooltips }
 import ./rules/trips { Side }
 import ./views/filter_panel { FilterPanel }
 import ./views/journey_list { JourneyList }
+import ./views/pin_board { PinBoard }
 import ./views/search_form { SearchForm }
 import ./views/trip_bar { TripBar }
 
@@ -23,7 +25,8 @@ view Page() {
         for side in Side.all { <JourneyList side={side}/> }
       </div>
     </main>
-    <footer><TripBar/></footer>
+    <footer><PinBoard/><TripBar/></footer>
+    <ToastList/>
     <Tooltips/>
   </div>
 }

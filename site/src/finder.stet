@@ -1,10 +1,11 @@
 // What the traveler has asked for, and what follows from it.
 import locale
+import widgets/toasts
 import ./rules/filters { Filters }
 import ./rules/journeys { Journey }
 import ./rules/picks { Board, Picks }
 import ./rules/search { Search, next_weekend }
-import ./rules/trips { Side }
+import ./rules/trips { Side, Trip }
 
 pub var search = next_weekend(today())
 pub var filters = Filters { min_hours_there: 24 }
@@ -31,3 +32,12 @@ pub fn pick(side: Side, journey: Journey) {
 }
 
 pub fn unpick(side: Side) { @wanted.clear(side) }
+
+pub fn show(trip: Trip) {
+  @search = Search.of_trip(trip)
+  @wanted = Picks { outbound: trip.outbound, inbound: trip.inbound }
+  if not @filters.allow(trip) {
+    @filters = Filters {}
+    toasts.show("Your filters ruled that trip out, so they've been cleared.")
+  }
+}

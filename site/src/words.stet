@@ -3,7 +3,7 @@ import time
 import ./rules/clock { Time, hour, minutes_per_day, weekday }
 import ./rules/filters { Hours }
 import ./rules/journeys { Flight, Journey, Wait }
-import ./rules/trips { Side }
+import ./rules/trips { Side, Trip }
 
 const weekdays = ["Monday", "Tuesday", "Wednesday", "Thursday", "Friday", "Saturday", "Sunday"]
 const months = ["Jan", "Feb", "Mar", "Apr", "May", "Jun", "Jul", "Aug", "Sep", "Oct", "Nov", "Dec"]
@@ -50,6 +50,11 @@ pub fn utc_offset(minutes: Int) -> Text {
 
 pub fn times(journey: Journey) -> Text {
   "{day_and_time(journey.leaves())} → {day_and_time(journey.lands())}"
+}
+
+pub fn route_and_dates(trip: Trip) -> Text {
+  dates = "{date(trip.outbound.leaves().day())} to {date(trip.inbound.lands().day())}"
+  "{trip.outbound.from().code()}–{trip.outbound.to().code()}, {dates}"
 }
 
 pub fn dollars(amount: Int) -> Text { "${amount.with_commas()}" }

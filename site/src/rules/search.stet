@@ -4,7 +4,7 @@ import ./clock { weekday }
 import ./journeys { Journey }
 import ./offers { Choices }
 import ./routes
-import ./trips { Side }
+import ./trips { Side, Trip }
 
 // The timetable runs from the start of 2020 to the end of 2099.
 pub const first_day = 18_262
@@ -25,6 +25,15 @@ pub fn Search.problem(self) -> Str? {
 pub fn next_weekend(today: Int) -> Search {
   friday = today + 1 + (3 - weekday(today)).floor_mod(7)
   Search { home: :bos, destination: :sfo, leave_day: friday, home_day: friday + 2 }
+}
+
+pub fn Search.of_trip(trip: Trip) -> Search {
+  Search {
+    home: trip.outbound.from(),
+    destination: trip.outbound.to(),
+    leave_day: trip.outbound.leaves().day(),
+    home_day: trip.inbound.lands().day(),
+  }
 }
 
 pub fn Search.from(self, side: Side) -> Airport {

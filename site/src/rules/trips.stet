@@ -25,6 +25,8 @@ pub fn Trip.leg(self, side: Side) -> read Journey {
   if side == :outbound { @outbound } else { @inbound }
 }
 
+pub fn Trip.id(self) -> Text { "{@outbound.id()}_{@inbound.id()}" }
+
 // Turning round is a connection too, so it needs the destination's minimum time.
 pub fn Trip.can_be_flown(self) -> Bool {
   connects(@outbound.last_flight(), @inbound.flights[0]) and @inbound.to() == @outbound.from()

@@ -34,3 +34,5 @@ small { display: block; font-size: 0.72rem; color: #c3cdea; }
 .total b { font-size: 1.4rem; line-height: 1.1; }
 .actions { grid-area: actions; display: flex; gap: 0.5rem; }
 .actions button:not(.primary) { background: #33437a; color: white; }
+.pin-button { min-width: 6.25rem; }
+.actions button:disabled { opacity: 0.45; }

@@ -1,5 +1,6 @@
 import icons { Icon }
 import ../finder
+import ../pins
 import ../rules/axis { Axis }
 import ../rules/offers { lowest_price }
 import ../rules/trips { Side }
@@ -13,6 +14,13 @@ pub view TripBar() {
 
   live picks = finder.board.picks
   live trip = @picks.trip()
+  live is_pinned = @trip is some(trip) and pins.trips.has(trip)
+
+  fn toggle_pin() {
+    if @trip is some(trip) {
+      if @is_pinned { pins.unpin(trip) } else { pins.pin(trip) }
+    }
+  }
 
   <div class="trip-bar dark">
     <Slot side={:outbound}/>
@@ -38,6 +46,15 @@ pub view TripBar() {
     </p>
     <div class="actions">
       <button disabled={@trip is none} on.click={@shows_itinerary = true}>"Itinerary"</button>
+      <button
+        class="pin-button"
+        class.primary={not @is_pinned}
+        disabled={@trip is none}
+        on.click={toggle_pin()}
+      >
+        <Icon name={if @is_pinned { icons.pin_off } else { icons.pin }}/>
+        if @is_pinned { "Unpin" } else { "Pin trip" }
+      </button>
     </div>
   </div>
   if @shows_itinerary and @trip is some(trip) {

@@ -1,0 +1,67 @@
+import test_tabs { BrowserTab, css, open_tab }
+import ./driving { choose, evening_nonstop, picked, red_eye, sunday_nonstop }
+
+with test_tabs
+
+const red_eye_pin = "25h 09m there · $455 Leave Fri 17:50, home Sun 07:18"
+const sunday_pin = "34h 34m there · $591 Leave Fri 17:50, home Sun 16:43"
+
+fn open_with_two_pins() -> BrowserTab {
+  tab = open_tab("/")
+  tab.click("Nonstop")
+  choose(tab, "outbound", evening_nonstop)
+  choose(tab, "inbound", red_eye)
+  tab.click("Pin trip")
+  choose(tab, "inbound", sunday_nonstop)
+  tab.click("Pin trip")
+  tab
+}
+
+fn pinned(tab: BrowserTab) -> List<Text> { tab.texts(css(".pin .show")) }
+
+test "pinned pairs show the hours at the destination, and outlast a reload" {
+  tab = open_with_two_pins()
+  expect pinned(tab) == [red_eye_pin, sunday_pin]
+  tab.click("Unpin")
+  tab.reload()
+  expect pinned(tab) == [red_eye_pin]
+}
+
+test "unpinning can be undone, and that never pins a trip twice" {
+  tab = open_with_two_pins()
+  tab.click("Unpin the $591 trip")
+  expect pinned(tab) == [red_eye_pin]
+  if each(true, false) { tab.click("Pin trip") }
+  tab.click("Undo")
+  expect pinned(tab) == [red_eye_pin, sunday_pin]
+}
+
+test "a pin from another search says so, and leads back to it" {
+  tab = open_with_two_pins()
+  tab.type("Destination", "jfk")
+  expect pinned(tab)[0] == "25h 09m there · $455 BOS–SFO, Fri 5 Mar to Sun 7 Mar"
+  tab.click(pinned(tab)[0])
+  expect tab.value("Destination") == "sfo" and picked(tab) == [evening_nonstop, red_eye]
+}
+
+test "a pin that the filters rule out says so, and showing it clears them" {
+  tab = open_with_two_pins()
+  tab.type("Most to pay, in $", "500")
+  expect pinned(tab) == [red_eye_pin, "34h 34m there · $591 Outside your filters"]
+  tab.click(pinned(tab)[1])
+  expect picked(tab) == [evening_nonstop, sunday_nonstop] and tab.value("Most to pay, in $") == ""
+}
+
+test "two tabs share their pins, and neither undoes the other's change" {
+  (first, second) = (open_with_two_pins(), open_tab("/"))
+  first.click("Unpin the $591 trip")
+  second.click("Unpin the $455 trip")
+  first.click("Undo")
+  expect pinned(first) == [sunday_pin] and pinned(second) == [sunday_pin]
+}
+
+test "saved pins that are damaged or repeated are passed over" {
+  tab = open_tab("/")
+  tab.store(:local, "pins", `{"ids": ["junk", "121.20882_130.20884", "121.20882_130.20884"]}`)
+  expect pinned(tab) == [sunday_pin]
+}

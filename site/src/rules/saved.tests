@@ -1,0 +1,30 @@
+import ./samples { day }
+
+test "every journey is found again from its id" {
+  search = Search {
+    home: :den,
+    destination: :ktm,
+    leave_day: day("2027-03-12"),
+    home_day: day("2027-03-20"),
+  }
+
+  journeys = search.journeys(:outbound) + search.journeys(:inbound)
+  expect not journeys.is_empty()
+  for journey in journeys { expect find_journey(journey.id()) == journey }
+}
+
+test "an id can't make a trip that the timetable doesn't allow" {
+  expect find_trip("121.20882_130.20884")?.price() == 591
+
+  // The return leaves first, and then goes to another city.
+  expect find_trip("121.20884_130.20882") is none
+  expect find_trip("121.20882_110.20884") is none
+
+  // This would leave 11 minutes to change in New York.
+  expect find_journey("150.20882-100.20882") is none
+  expect find_journey("150.20882-101.20882") is not none
+}
+
+test "nonsense finds nothing" {
+  expect find_journey(each("", "-", "121", "121.", "9.20882", "121.9223372036854775807")) is none
+}

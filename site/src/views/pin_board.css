@@ -1,0 +1,18 @@
+.pin-board { display: flex; align-items: center; gap: 0.75rem; margin-top: -0.35rem; padding: 0 1.25rem 0.5rem; }
+h2 { display: flex; align-items: center; gap: 0.3rem; font-size: 0.85rem; }
+ul { display: flex; gap: 0.5rem; margin: 0; padding: 0; overflow-x: auto; list-style: none; scrollbar-width: thin; }
+
+.pin {
+  flex: none;
+  display: flex;
+  align-items: center;
+  margin: 0;
+  padding-inline-end: 0.2rem;
+  border: 1px solid var(--border);
+  border-radius: 0.6rem;
+  background: var(--card);
+}
+
+.shown { border-color: var(--primary); background: var(--selected); }
+.show { display: block; padding: 0.3rem 0.4rem 0.3rem 0.7rem; outline-offset: -2px; font-size: 0.85rem; line-height: 1.25; text-align: start; cursor: pointer; }
+small { display: block; font-size: 0.72rem; color: var(--muted-foreground); }

@@ -1,0 +1,44 @@
+import icons { Icon }
+import ../finder
+import ../pins
+import ../rules/search { Search }
+import ../rules/trips { Trip }
+import ../words
+
+pub view PinBoard() {
+  if pins.trips.is_empty() { return }
+
+  <section class="pin-board" aria-label="Pinned trips">
+    <h2><Icon name={icons.pin}/>"Pinned"</h2>
+    <ul tabindex="-1">
+      for trip in pins.trips key trip.id() { <Pin trip={trip}/> }
+    </ul>
+  </section>
+}
+
+view Pin(trip: Trip) {
+  live is_shown = finder.board.picks.trip() == trip
+
+  <li class="pin" class.shown={@is_shown}>
+    <button class="plain show" aria-current={if @is_shown { "true" }} on.click={finder.show(trip)}>
+      <b>"{words.duration(trip.minutes_there())} there · {words.dollars(trip.price())} "</b>
+      <small>
+        if Search.of_trip(trip) != finder.search {
+          {words.route_and_dates(trip)}
+        } else if not finder.filters.allow(trip) {
+          <span class="warning">"Outside your filters"</span>
+        } else {
+          "Leave {words.day_and_time(trip.outbound.leaves())}, "
+          "home {words.day_and_time(trip.inbound.lands())}"
+        }
+      </small>
+    </button>
+    <button
+      class="ghost icon small"
+      aria-label="Unpin the {words.dollars(trip.price())} trip"
+      on.click={pins.unpin_with_undo(trip)}
+    >
+      <Icon name={icons.x}/>
+    </button>
+  </li>
+}
