@@ -1,6 +1,7 @@
 import site
 import widgets/toasts { ToastList }
 import widgets/tooltips { Tooltips }
+import ./pins
 import ./rules/trips { Side }
 import ./views/filter_panel { FilterPanel }
 import ./views/journey_list { JourneyList }
@@ -25,7 +26,10 @@ view Page() {
         for side in Side.all { <JourneyList side={side}/> }
       </div>
     </main>
-    <footer><PinBoard/><TripBar/></footer>
+    <footer>
+      if not pins.trips.is_empty() { <PinBoard/> }
+      <TripBar/>
+    </footer>
     <ToastList/>
     <Tooltips/>
   </div>

@@ -1,4 +1,4 @@
-import test_tabs { BrowserTab, css, open_tab }
+import test_tabs { BrowserTab, css, in_row, open_tab }
 import ./driving { choose, evening_nonstop, picked, red_eye, sunday_nonstop }
 
 with test_tabs
@@ -64,4 +64,20 @@ test "saved pins that are damaged or repeated are passed over" {
   tab = open_tab("/")
   tab.store(:local, "pins", `{"ids": ["junk", "121.20882_130.20884", "121.20882_130.20884"]}`)
   expect pinned(tab) == [sunday_pin]
+}
+
+test "the comparison has each pin's figures, marks the best and sorts by any of them" {
+  tab = open_with_two_pins()
+  tab.click("Compare")
+  cheap: List<Text> = ["25h 09m", "15h 29m", "12h 19m", "$455"]
+  long: List<Text> = ["34h 34m", "16h 34m", "12h 19m", "$591"]
+  expect tab.texts(css("td .figure")) == cheap + long
+  expect tab.texts(css(".best")) == ["12h 19m", "$455", "34h 34m", "16h 34m", "12h 19m"]
+
+  tab.click(css("th button", text: "Time there"))
+  tab.click(css("th button", text: "Time there"))
+  expect tab.texts(css("td .figure")) == long + cheap
+
+  tab.click(in_row("$455", "Show"))
+  expect picked(tab) == [evening_nonstop, red_eye] and tab.count(css("dialog")) == 0
 }

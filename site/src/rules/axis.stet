@@ -20,6 +20,13 @@ pub fn Axis.of_trip(trip: Trip) -> Axis {
   Axis { start: trip.outbound.leaves().utc, end: trip.inbound.lands().utc }
 }
 
+// Trips share one axis so that they line up, unless they're too far apart to be seen on it.
+pub fn Axis.to_compare(trip: Trip, all: [Trip]) -> Axis {
+  own = Axis.of_trip(trip)
+  shared = Axis.around(all.map(it => it.outbound) + all.map(it => it.inbound)) else return own
+  if shared.end - shared.start <= 14 * minutes_per_day { shared } else { own }
+}
+
 // Beyond a month, a night would be too thin to see.
 pub fn Axis.shows_days(self) -> Bool { @end - @start <= 31 * minutes_per_day }
 

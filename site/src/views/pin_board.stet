@@ -4,16 +4,21 @@ import ../pins
 import ../rules/search { Search }
 import ../rules/trips { Trip }
 import ../words
+import ./comparison { Comparison }
 
 pub view PinBoard() {
-  if pins.trips.is_empty() { return }
+  var is_comparing = false
 
   <section class="pin-board" aria-label="Pinned trips">
     <h2><Icon name={icons.pin}/>"Pinned"</h2>
     <ul tabindex="-1">
       for trip in pins.trips key trip.id() { <Pin trip={trip}/> }
     </ul>
+    <button on.click={@is_comparing = true}><Icon name={icons.scale}/>"Compare"</button>
   </section>
+  if @is_comparing {
+    <Comparison trips={pins.trips} on.close={@is_comparing = false}/>
+  }
 }
 
 view Pin(trip: Trip) {
