@@ -26,3 +26,5 @@ aside { flex: none; width: 15.5rem; margin: -0.25rem; padding: 0.25rem; overflow
   gap: 0.85rem;
   min-width: 0;
 }
+
+.without-trips { grid-template-rows: auto minmax(0, 1fr); }

@@ -1,10 +1,12 @@
 import site
 import widgets/toasts { ToastList }
 import widgets/tooltips { Tooltips }
+import ./finder
 import ./pins
 import ./rules/trips { Side }
 import ./views/filter_panel { FilterPanel }
 import ./views/journey_list { JourneyList }
+import ./views/no_trips { NoTrips }
 import ./views/pin_board { PinBoard }
 import ./views/search_form { SearchForm }
 import ./views/trip_bar { TripBar }
@@ -22,8 +24,9 @@ view Page() {
     </header>
     <main>
       <aside aria-label="Filters"><FilterPanel/></aside>
-      <div class="lists">
+      <div class="lists" class.without-trips={finder.lowest_price is none} tabindex="-1">
         for side in Side.all { <JourneyList side={side}/> }
+        if finder.lowest_price is none { <NoTrips/> }
       </div>
     </main>
     <footer>

@@ -80,3 +80,27 @@ test "a pick that was set aside doesn't come back once she has picked again" {
   tab.click("Clear filters")
   expect picked(tab) == [evening_nonstop]
 }
+
+test "when nothing fits, each way out has the price that it leads to" {
+  tab = open_tab("/")
+  tab.click("Nonstop")
+  tab.type("Most to pay, in $", "400")
+  expect tab.texts(css(".no-trips button"))
+    == ["Allow more stops, from $371", "Pay more, from $450"]
+  tab.click("Pay more, from $450")
+  expect tab.texts(css(".total")) == ["Trips from $450"] and tab.count(css(".no-trips")) == 0
+}
+
+test "the page says whether it's the filters or the days that leave no trip" {
+  tab = open_tab("/")
+  tab.type("Least hours there", "70")
+  tab.type("Most to pay, in $", "1")
+  tab.click("Clear them all")
+  expect tally(tab, "inbound") == (76, 39_913)
+
+  // Thanks to the date line, Sydney can just be done by Sunday.
+  tab.type("Destination", "syd")
+  expect tab.count(css(".no-trips")) == 0
+  tab.type("Be home on", "2027-03-06")
+  expect tab.is_visible("There's no way there and back on these days")
+}

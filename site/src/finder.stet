@@ -16,6 +16,7 @@ pub var wanted = Picks {}
 
 live choices = @search.choices()
 pub live board = Board(@choices, @filters, @wanted)
+pub live lowest_price = @board.lowest_price()
 
 fn today() -> Int {
   (locale.local_date(Clock.now()) else panic("the clock has no date")).day_number()

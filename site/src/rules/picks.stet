@@ -1,7 +1,7 @@
 // Picking a leg narrows the other list. Either leg may be picked first.
 import ./filters { Filters }
 import ./journeys { Journey }
-import ./offers { Choices, best_trip_with, offers }
+import ./offers { Choices, best_trip_with, lowest_price, offers }
 import ./trips { Side, Trip, pair }
 
 // `first` is the side that was picked first, which is the one that she cares about most.
@@ -81,6 +81,12 @@ pub fn Board.list(self, side: Side) -> List<Trip> {
   }
 
   offers(side, @choices.on(side), partners(side, @choices, @picks), @filters)
+}
+
+// The least that a trip with these picks can cost.
+pub fn Board.lowest_price(self) -> Int? {
+  if @picks.trip() is some(trip) { return trip.price() }
+  lowest_price(@list(if @picks.outbound is none { :outbound } else { :inbound }))
 }
 
 // Whether a journey is still in the running, which it isn't once another has been picked.

@@ -2,7 +2,6 @@ import icons { Icon }
 import ../finder
 import ../pins
 import ../rules/axis { Axis }
-import ../rules/offers { lowest_price }
 import ../rules/trips { Side }
 import ../words
 import ./itinerary { Itinerary }
@@ -28,6 +27,8 @@ pub view TripBar() {
       if @trip is some(trip) {
         <p><b>"{words.duration(trip.minutes_there())} in {trip.outbound.to().city}"</b></p>
         <Ribbon axis={Axis.of_trip(trip)} trip={trip}/>
+      } else if finder.lowest_price is none {
+        <p class="hint">"There's nothing to pick yet."</p>
       } else if @picks.on(@picks.first) is none {
         <p class="hint">"Start with either list. Your pick narrows the other."</p>
       } else {
@@ -39,7 +40,7 @@ pub view TripBar() {
       if @trip is some(trip) {
         <small>"Round trip "</small>
         <b>{words.dollars(trip.price())}</b>
-      } else if lowest_price(finder.board.list(@picks.first.other())) is some(lowest) {
+      } else if finder.lowest_price is some(lowest) {
         <small>"Trips from "</small>
         <b>{words.dollars(lowest)}</b>
       }

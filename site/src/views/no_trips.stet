@@ -1,0 +1,32 @@
+import icons { Icon }
+import ../finder { filter_by }
+import ../rules/advice { ways_out }
+import ../rules/filters { Filters }
+import ../rules/picks { Board, Picks }
+import ../words
+
+// Stands in for both lists, since neither can be empty without the other.
+pub view NoTrips() {
+  live choices = finder.board.choices
+  live ways = ways_out(@choices, finder.filters, finder.wanted)
+
+  <div class="no-trips">
+    <Icon name={icons.route_off}/>
+    if Board(@choices, Filters {}, Picks {}).lowest_price() is none {
+      <h3>"There's no way there and back on these days"</h3>
+      <p>"Try leaving earlier or coming home later."</p>
+    } else if @ways.is_empty() {
+      <h3>"No round trip fits your filters"</h3>
+      <p>"It would take more than one change."</p>
+      <button on.click={filter_by(Filters {})}>"Clear them all"</button>
+    } else {
+      <h3>"No round trip fits your filters"</h3>
+      <p>"One change would be enough:"</p>
+      for (concession, price) in @ways key concession {
+        <button on.click={filter_by(concession.apply(finder.filters))}>
+          "{concession.label}, from {words.dollars(price)}"
+        </button>
+      }
+    }
+  </div>
+}
