@@ -37,10 +37,10 @@ test "each slider and the budget reprice both lists" {
   expect (tally(tab, "outbound"), tally(tab, "inbound")) == (outbound, inbound)
 }
 
-test "emptying the budget lifts it" {
+test "a budget that's emptied or can't be read is lifted" {
   tab = open_tab("/")
   tab.type("Most to pay, in $", "450")
-  tab.type("Most to pay, in $", "")
+  tab.type("Most to pay, in $", each("", "lots"))
   expect tally(tab, "outbound") == (60, 32_528)
 }
 

@@ -31,6 +31,7 @@ h3 {
 .reading b { font-weight: 400; font-variant-numeric: tabular-nums; color: var(--muted-foreground); }
 .reading b.set { font-weight: 650; color: var(--primary-text); }
 .budget input { width: 5rem; text-align: end; }
+.budget input:invalid { border-color: var(--destructive); background: var(--destructive-soft); }
 
 .segmented { display: flex; width: auto; }
 .segmented button { flex: 1; }

@@ -77,20 +77,32 @@ pub view FilterPanel() {
           on.input={filter_by(Filters { ..@filters, min_hours_there: value })}
         />
       </div>
-      <label class="reading budget">
-        "Most to pay, in $"
-        <input
-          inputmode="numeric"
-          placeholder="any"
-          value={@filters.budget}
-          on.input={filter_by(Filters { ..@filters, budget: value })}
-        />
-      </label>
+      <Budget/>
     </section>
     <button class="small" disabled={@filters == Filters {}} on.click={filter_by(Filters {})}>
       "Clear filters"
     </button>
   </div>
+}
+
+view Budget() {
+  var typed = finder.filters.budget
+
+  task follow_the_filter {
+    restart on finder.filters.budget
+
+    @typed = finder.filters.budget
+  }
+
+  <label class="reading budget">
+    "Most to pay, in $"
+    <input
+      inputmode="numeric"
+      placeholder="any"
+      value={edit @typed}
+      on.input={filter_by(Filters { ..finder.filters, budget: @typed })}
+    />
+  </label>
 }
 
 view LegFilters(side: Side) {
