@@ -115,3 +115,14 @@ test "the itinerary has each flight in its local time, and how the price is made
   tab.press("escape")
   expect tab.count(role(:dialog)) == 0
 }
+
+test "nearby days show their lowest prices, which keep the other pick" {
+  tab = open_tab("/")
+  expect tab.texts(css("#outbound .days b")) == ["$304", "$336", "$371", "$403"]
+  expect tab.texts(css("#inbound .days b")) == ["$385", "$371", "$377", "$345"]
+
+  choose(tab, "inbound", "Sat 22:40 → Sun 07:18")
+  expect tab.texts(css("#outbound .days b")) == ["$349", "$410", "$444"]
+  tab.click("Thu 4 Mar $410")
+  expect tab.value("Leave on") == "2027-03-04" and prices(tab, "outbound")[0] == "$410"
+}

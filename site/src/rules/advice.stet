@@ -1,8 +1,10 @@
 // What would happen if the traveler changed one thing. Each price here comes from the Board that
 // she would then get, so it's the one that she'll see.
 import ./filters { Filters, LegHours }
-import ./offers { Choices }
+import ./journeys { Journey }
+import ./offers { Choices, lowest_price }
 import ./picks { Board, Picks }
+import ./trips { Side }
 
 pub table Concession | label: Str {
   outbound_hours     | "Fly out at any time"
@@ -37,4 +39,20 @@ pub fn ways_out(choices: Choices, filters: Filters, wanted: Picks) -> List<(Conc
   }
 
   ways.sorted_by(way => way.1)
+}
+
+// The lowest price in one side's list if it had these journeys, such as those of another day. It's
+// none if that would cost her the pick on the other side.
+pub fn lowest_price_among(journeys: [Journey], side: Side, board: Board, wanted: Picks) -> Int? {
+  choices = match side {
+    :outbound => Choices { ..board.choices, outbound: journeys }
+    :inbound => Choices { ..board.choices, inbound: journeys }
+  }
+
+  next = Board(choices, board.filters, wanted)
+  if board.picks.on(side.other()) is not none and next.picks.on(side.other()) is none {
+    return none
+  }
+
+  lowest_price(next.list(side))
 }

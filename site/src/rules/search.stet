@@ -46,6 +46,13 @@ pub fn Search.day(self, side: Side) -> Int {
   if side == :outbound { @leave_day } else { @home_day }
 }
 
+pub fn Search.with_day(self, side: Side, day: Int) -> Search {
+  match side {
+    :outbound => Search { ..self, leave_day: day }
+    :inbound => Search { ..self, home_day: day }
+  }
+}
+
 pub fn Search.journeys(self, side: Side) -> List<Journey> {
   match side {
     :outbound => routes.leaving_on(@home, @destination, @leave_day)

@@ -36,6 +36,7 @@ select { grid-area: 1 / 2 / 3; font-size: 0.82rem; }
   --rulers-height: 2.85rem;
   position: relative;
   flex: 1;
+  min-height: 0.5rem;
   overflow-y: auto;
   /* This keeps the row that has the focus clear of the rulers and of a picked row. */
   scroll-padding-block: 8rem 5rem;
@@ -62,6 +63,7 @@ ul { margin: 0; padding: 0; list-style: none; }
   align-items: center;
   justify-content: space-between;
   gap: 0.75rem;
+  margin-top: 0.35rem;
   padding: 0.45rem var(--row-padding);
   background: var(--warning-soft);
   font-size: 0.8rem;

@@ -5,6 +5,7 @@ import ../rules/journeys { Journey }
 import ../rules/ordering { Order }
 import ../rules/trips { Side }
 import ../words
+import ./day_strip { DayStrip }
 import ./journey_row { JourneyRow }
 import ./timeline { Ruler }
 
@@ -35,6 +36,7 @@ pub view JourneyList(side: Side) {
         for choice in Order.all { <option value={choice.name}>{choice.label}</option> }
       </select>
     </header>
+    <DayStrip side={side}/>
     <SetAside side={side}/>
     <div class="scroller" id="rows-{side.name}">
       if @axis is some(axis) {
@@ -65,7 +67,7 @@ view SetAside(side: Side) {
     <p class="set-aside" role="status">
       <span>
         "Your {words.day_and_time(journey.leaves())} {words.leg(side)} no longer fits. "
-        "It comes back if you loosen the filters."
+        "It comes back if the days and filters allow it again."
       </span>
       <button class="small" on.click={finder.unpick(side)}>"Forget it"</button>
     </p>

@@ -1,0 +1,22 @@
+.days {
+  display: grid;
+  grid-template-columns: var(--gutter) repeat(5, minmax(0, 1fr));
+  align-items: center;
+  padding-inline: var(--row-padding);
+  font-size: 0.82rem;
+  line-height: 1.2;
+}
+
+small { display: block; font-size: 0.66rem; white-space: nowrap; color: var(--muted-foreground); }
+
+button {
+  display: block;
+  padding: 0.25rem 0;
+  border: 1px solid transparent;
+  border-radius: 0.5rem;
+  text-align: center;
+  cursor: pointer;
+}
+
+button:hover:enabled { background: var(--secondary); }
+button[aria-pressed="true"]:enabled { border-color: var(--primary); background: var(--selected); }
