@@ -1,4 +1,13 @@
-li { --row-background: var(--card); margin: 0; border-bottom: 1px solid var(--border); background: var(--row-background); }
+li {
+  --row-background: var(--card);
+  margin: 0;
+  border-bottom: 1px solid var(--border);
+  background: var(--row-background);
+  /* Laying out the rows that are out of sight took most of the time as a slider moved. */
+  content-visibility: auto;
+  contain-intrinsic-block-size: auto 4.8rem;
+}
+
 li:hover { --row-background: var(--muted); }
 
 /* A pick stays in sight, however far its list is scrolled or reordered. */
