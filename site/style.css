@@ -6,10 +6,14 @@
   --font-heading: "Iowan Old Style", "Palatino Linotype", Palatino, Georgia, serif;
   --row-padding: 0.9rem;
   --gutter: 2rem;
-  --paper: light-dark(#f6f2ea, #12131a);
+  --paper: light-dark(#f6f2ea, #0f0e0d);
   --day: light-dark(#fff0c7, #6b5a2a);
   --night: light-dark(#dadef7, #323a78);
   --night-ink: light-dark(#4248a8, #aab2ff);
+}
+
+@media (width < 52rem) {
+  :root { --row-padding: 0.6rem; --gutter: 1.8rem; --toolbar-height: 3.25rem; }
 }
 
 body { background: var(--paper); }

@@ -25,6 +25,32 @@ aside { flex: none; width: 15.5rem; margin: -0.25rem; padding: 0.25rem; overflow
   grid-template: minmax(0, 1fr) / repeat(2, minmax(0, 1fr));
   gap: 0.85rem;
   min-width: 0;
+  min-height: 0;
+  padding: 0;
 }
 
 .without-trips { grid-template-rows: auto minmax(0, 1fr); }
+
+.toolbar { display: none; align-items: center; justify-content: space-between; gap: 1rem; }
+.toolbar > button { border: 1px solid var(--input); background: var(--card); }
+
+@media (width < 70rem) {
+  aside { display: none; }
+  main { flex-direction: column; gap: 0.5rem; padding-top: 0.5rem; }
+  .toolbar { display: flex; }
+}
+
+@media (width >= 52rem) {
+  .toolbar :global([role="tablist"]) { display: none; }
+}
+
+/* A phone shows one list at a time, and the whole page scrolls. */
+@media (width < 52rem) {
+  .app { grid-template-rows: auto 1fr auto; height: auto; min-height: 100dvh; }
+  .masthead { padding-inline: 0.75rem; }
+  main { gap: 0; padding: 0 0.5rem 0.85rem; }
+  .toolbar { position: sticky; top: 0; z-index: 5; height: var(--toolbar-height); background: var(--paper); }
+  .lists { grid-template-columns: minmax(0, 1fr); }
+  .front-outbound :global(#inbound), .front-inbound :global(#outbound) { display: none; }
+  .dock { position: sticky; bottom: 0; z-index: 5; background: var(--paper); }
+}

@@ -1,8 +1,12 @@
+import icons { Icon }
 import site
+import widgets/dialog { Sheet }
+import widgets/tabs { Panel, Tabs }
 import widgets/toasts { ToastList }
 import widgets/tooltips { Tooltips }
 import ./finder
 import ./pins
+import ./rules/advice { Concession }
 import ./rules/trips { Side }
 import ./views/filter_panel { FilterPanel }
 import ./views/journey_list { JourneyList }
@@ -10,6 +14,7 @@ import ./views/no_trips { NoTrips }
 import ./views/pin_board { PinBoard }
 import ./views/search_form { SearchForm }
 import ./views/trip_bar { TripBar }
+import ./words
 
 const config = site.Config { base: "./" }
 
@@ -22,18 +27,69 @@ view Page() {
       </hgroup>
       <SearchForm/>
     </header>
-    <main>
+    <main id="results">
       <aside aria-label="Filters"><FilterPanel/></aside>
-      <div class="lists" class.without-trips={finder.lowest_price is none} tabindex="-1">
-        for side in Side.all { <JourneyList side={side}/> }
-        if finder.lowest_price is none { <NoTrips/> }
-      </div>
+      <Lists/>
     </main>
-    <footer>
+    <footer class="dock">
       if not pins.trips.is_empty() { <PinBoard/> }
       <TripBar/>
     </footer>
     <ToastList/>
     <Tooltips/>
   </div>
+}
+
+// Both lists are always drawn. On a phone, the styles hide the one whose tab isn't selected.
+view Lists() {
+  var in_front = Side.outbound
+
+  fn bring_forward(side: Side) {
+    @in_front = side
+    Window.scroll_to("results")
+  }
+
+  fn move_on_from(side: Side) {
+    if finder.board.picks.on(side.other()) is none { bring_forward(side.other()) }
+  }
+
+  <div class="toolbar">
+    <Tabs
+      id="legs"
+      aria-label="Legs"
+      items={Side.all}
+      selected={@in_front}
+      on.select={bring_forward(value)}
+    >
+      view label(side) { {words.leg_title(side)} }
+    </Tabs>
+    <FilterButton/>
+  </div>
+  <Panel
+    id="legs"
+    class="lists front-{@in_front.name}"
+    class.without-trips={finder.lowest_price is none}
+  >
+    for side in Side.all { <JourneyList side={side} on.pick={move_on_from(side)}/> }
+    if finder.lowest_price is none { <NoTrips/> }
+  </Panel>
+}
+
+// Opens the filters where there's no room for them beside the lists.
+view FilterButton() {
+  var is_open = false
+
+  live in_use = Concession.all.count(it => it.apply(finder.filters) != finder.filters)
+
+  <button on.click={@is_open = true}>
+    <Icon name={icons.sliders_horizontal}/>"Filters ({@in_use})"
+  </button>
+  if @is_open {
+    <Sheet side={:right} aria-label="Filters" on.close={@is_open = false}>
+      <FilterPanel/>
+      <button class="primary" on.click={@is_open = false}>
+        if finder.lowest_price is none { "No trip fits. See why" } else { "See the journeys" }
+      </button>
+    </Sheet>
+  }
 }

@@ -1,5 +1,6 @@
 // These need a real layout, so they run in Chromium.
-import test_tabs { css, open_tab }
+import test_tabs { css, open_tab, role }
+import ./driving { choose, evening_nonstop, prices, sunday_nonstop }
 
 with test_tabs
 
@@ -15,4 +16,20 @@ test "a flight's bar starts and ends under its local times on the two rulers" {
   bar = tab.bounding_boxes(css("#outbound .flight"))[0]
   expect (bar.x - (boston - 85.0 * minute)).abs() < 1.0
   expect (bar.x + bar.width - (san_francisco + 136.0 * minute)).abs() < 1.0
+}
+
+test "on a phone, she can start with the return and is taken on to the outbound" {
+  tab = open_tab("/")
+  tab.resize(390, 800)
+  tab.click("Filters (1)")
+  tab.click("Nonstop")
+  tab.click("See the journeys")
+  tab.click(role(:tab, "Return"))
+  choose(tab, "inbound", sunday_nonstop)
+  expect prices(tab, "inbound").is_empty() and prices(tab, "outbound").has("$591")
+
+  choose(tab, "outbound", evening_nonstop)
+  tab.click("Pin trip")
+  expect tab.is_visible("34h 34m in San Francisco")
+  expect not tab.overflows_horizontally(css("html"))
 }

@@ -70,3 +70,11 @@ ul { margin: 0; padding: 0; list-style: none; }
 }
 
 .set-aside button { flex: none; }
+
+@media (width < 52rem) {
+  .leg { overflow: clip; }
+  .scroller { overflow: visible; }
+  .rulers { top: var(--toolbar-height); }
+  h2 { grid-column: 1 / -1; }
+  select { grid-area: 2 / 2; }
+}

@@ -9,13 +9,25 @@ import ./day_strip { DayStrip }
 import ./journey_row { JourneyRow }
 import ./timeline { Ruler }
 
-pub view JourneyList(side: Side) {
+pub view JourneyList(side: Side, on.pick) {
   var order = Order.cheapest
 
   live offers = @order.sort(side, finder.board.list(side))
   live axis = Axis.around(@offers.map(offer => offer.leg(side)))
   live total = finder.board.choices.on(side).size
   live is_narrowed = finder.board.picks.on(side.other()) is not none
+
+  fn toggle(journey: Journey) {
+    if finder.board.picks.on(side) == journey {
+      finder.unpick(side)
+    } else {
+      finder.pick(side, journey)
+      on.pick()
+    }
+
+    // The other list has new rows and prices now, and its best are at the top.
+    scroll_to_top(side.other())
+  }
 
   <section class="leg" id={side.name} aria-label={words.leg_title(side)}>
     <header>
@@ -46,12 +58,7 @@ pub view JourneyList(side: Side) {
         </div>
         <ul>
           for offer in @offers key offer.leg(side).id() {
-            <JourneyRow
-              side={side}
-              offer={offer}
-              axis={axis}
-              on.choose={toggle(side, offer.leg(side))}
-            />
+            <JourneyRow side={side} offer={offer} axis={axis} on.choose={toggle(offer.leg(side))}/>
           }
         </ul>
       }
@@ -72,17 +79,6 @@ view SetAside(side: Side) {
       <button class="small" on.click={finder.unpick(side)}>"Forget it"</button>
     </p>
   }
-}
-
-fn toggle(side: Side, journey: Journey) {
-  if finder.board.picks.on(side) == journey {
-    finder.unpick(side)
-  } else {
-    finder.pick(side, journey)
-  }
-
-  // The other list has new rows and prices now, and its best are at the top.
-  scroll_to_top(side.other())
 }
 
 fn scroll_to_top(side: Side) { Window.scroll("rows-{side.name}", 0, 0) }

@@ -66,5 +66,13 @@ small { font-size: 0.75rem; font-weight: 400; color: var(--muted-foreground); }
 }
 
 .pairing { white-space: nowrap; }
-.overnight { font-weight: 600; color: var(--night-ink); }
+.overnight { white-space: nowrap; font-weight: 600; color: var(--night-ink); }
 .saving { font-weight: 700; color: var(--success); }
+
+@media (width < 52rem) {
+  li.picked { position: static; }
+  .headline { flex-wrap: wrap; gap: 0 0.4rem; }
+  .times b, .price { font-size: 0.95rem; }
+  .takes { font-size: 0.75rem; }
+  .notes { flex-wrap: wrap; row-gap: 0; }
+}

@@ -16,4 +16,9 @@ ul { display: flex; gap: 0.5rem; margin: 0; padding: 0; overflow-x: auto; list-s
 .shown { border-color: var(--primary); background: var(--selected); }
 .show { display: block; padding: 0.3rem 0.4rem 0.3rem 0.7rem; outline-offset: -2px; font-size: 0.85rem; line-height: 1.25; text-align: start; cursor: pointer; }
 small { display: block; font-size: 0.72rem; color: var(--muted-foreground); }
-.pin-board > button { flex: none; border-color: var(--input); background: var(--card); }
+.pin-board > button { flex: none; border: 1px solid var(--input); background: var(--card); }
+
+@media (width < 52rem) {
+  .pin-board { gap: 0.5rem; margin: 0; padding: 0.35rem 0.5rem; border-top: 1px solid var(--border); }
+  h2 { display: none; }
+}

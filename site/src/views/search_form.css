@@ -28,3 +28,8 @@ select, input { width: 100%; }
   color: #8a1c00;
   box-shadow: 0 4px 14px #0004;
 }
+
+@media (width < 52rem) {
+  .search { width: 100%; grid-template-columns: minmax(0, 1fr) auto minmax(0, 1fr); column-gap: 0.3rem; }
+  .last { grid-column: 3; }
+}

@@ -36,3 +36,17 @@ small { display: block; font-size: 0.72rem; color: #c3cdea; }
 .actions button:not(.primary) { background: #33437a; color: white; }
 .pin-button { min-width: 6.25rem; }
 .actions button:disabled { opacity: 0.45; }
+
+@media (width < 70rem) {
+  .trip-bar { grid-template-columns: 11.5rem minmax(0, 1fr) 11.5rem auto auto; gap: 0.35rem 0.5rem; font-size: 0.75rem; }
+  .slot { padding-block: 0.15rem; padding-inline: 0.5rem 0; white-space: nowrap; }
+  .stay :global(.ribbon) { display: none; }
+}
+
+@media (width < 52rem) {
+  .trip-bar { display: flex; flex-wrap: wrap; padding: 0.5rem; }
+  .slot { order: -1; flex: 1 0 45%; }
+  .stay { flex: 1 0 4rem; text-align: start; }
+  .total b { font-size: 1.15rem; }
+  .pin-button { min-width: 0; }
+}
