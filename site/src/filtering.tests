@@ -91,6 +91,14 @@ test "when nothing fits, each way out has the price that it leads to" {
   expect tab.texts(css(".total")) == ["Trips from $450"] and tab.count(css(".no-trips")) == 0
 }
 
+test "a way out has the lowest price that it allows, even if dearer picks were set aside" {
+  tab = open_tab("/")
+  tab.click("Nonstop")
+  choose(tab, "inbound", sunday_nonstop)
+  tab.type("Most to pay, in $", "300")
+  expect tab.texts(css(".no-trips button")) == ["Pay more, from $450"]
+}
+
 test "the page says whether it's the filters or the days that leave no trip" {
   tab = open_tab("/")
   tab.type("Least hours there", "70")

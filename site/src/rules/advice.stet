@@ -1,5 +1,4 @@
-// What would happen if the traveler changed one thing. Each price here comes from the Board that
-// she would then get, so it's the one that she'll see.
+// What would happen if the traveler changed one thing.
 import ./filters { Filters, LegHours }
 import ./journeys { Journey }
 import ./offers { Choices, lowest_price }
@@ -29,11 +28,11 @@ pub fn Concession.apply(self, filters: Filters) -> Filters {
 }
 
 // The concessions that would each make a trip possible, with its lowest price, cheapest first.
-pub fn ways_out(choices: Choices, filters: Filters, wanted: Picks) -> List<(Concession, Int)> {
+pub fn ways_out(choices: Choices, filters: Filters) -> List<(Concession, Int)> {
   var ways = List<(Concession, Int)>()
   for concession in Concession.all {
     looser = concession.apply(filters)
-    if looser != filters and Board(choices, looser, wanted).lowest_price() is some(price) {
+    if looser != filters and Board(choices, looser, Picks {}).lowest_price() is some(price) {
       ways.push((concession, price))
     }
   }

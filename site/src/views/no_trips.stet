@@ -8,7 +8,7 @@ import ../words
 // Stands in for both lists, since neither can be empty without the other.
 pub view NoTrips() {
   live choices = finder.board.choices
-  live ways = ways_out(@choices, finder.filters, finder.wanted)
+  live ways = ways_out(@choices, finder.filters)
 
   <div class="no-trips">
     <Icon name={icons.route_off}/>
