@@ -126,3 +126,11 @@ test "nearby days show their lowest prices, which keep the other pick" {
   tab.click("Thu 4 Mar $410")
   expect tab.value("Leave on") == "2027-03-04" and prices(tab, "outbound")[0] == "$410"
 }
+
+test "pointing at a row marks the journey that gives it its price" {
+  tab = open_tab("/")
+  tab.hover(css("#outbound .times", text: evening_nonstop))
+  expect tab.texts(css(".partner .times")) == ["Sat 22:40 → Sun 07:18"]
+  tab.hover(css("h1"))
+  expect tab.count(css(".partner")) == 0
+}

@@ -83,6 +83,11 @@ pub fn Board.list(self, side: Side) -> List<Trip> {
   offers(side, @choices.on(side), partners(side, @choices, @picks), @filters)
 }
 
+pub fn Board.best_partner(self, side: Side, journey: Journey) -> Journey? {
+  trip = try best_trip_with(side, journey, partners(side, @choices, @picks), @filters)
+  trip.leg(side.other())
+}
+
 // The least that a trip with these picks can cost.
 pub fn Board.lowest_price(self) -> Int? {
   if @picks.trip() is some(trip) { return trip.price() }

@@ -19,6 +19,16 @@ li.picked {
   box-shadow: inset 4px 0 var(--primary), 0 0 10px #0002;
 }
 
+li.partner {
+  --row-background: var(--success-soft);
+  position: sticky;
+  inset-block: var(--rulers-height) 0;
+  z-index: 1;
+  box-shadow: inset 4px 0 var(--success-mark), 0 0 10px #0002;
+}
+
+.match { overflow: hidden; font-size: 0.72rem; font-weight: 700; text-overflow: ellipsis; color: var(--success); }
+
 .journey {
   position: relative;
   display: grid;
@@ -70,7 +80,8 @@ small { font-size: 0.75rem; font-weight: 400; color: var(--muted-foreground); }
 .saving { font-weight: 700; color: var(--success); }
 
 @media (width < 52rem) {
-  li.picked { position: static; }
+  li.picked, li.partner { position: static; }
+  .match { display: none; }
   .headline { flex-wrap: wrap; gap: 0 0.4rem; }
   .times b, .price { font-size: 0.95rem; }
   .takes { font-size: 0.75rem; }

@@ -2,9 +2,20 @@ import icons { Icon }
 import ../finder
 import ../rules/axis { Axis }
 import ../rules/clock { Time }
+import ../rules/journeys { Journey }
 import ../rules/trips { Side, Trip }
 import ../words
 import ./timeline { Track }
+
+// The row that has the pointer or the focus, and the journey in the other list that gives its
+// price.
+var pointed_at: (Side, Journey)? = none
+
+live partner = if @pointed_at is some((side, journey)) {
+  finder.board.best_partner(side, journey)
+} else {
+  none
+}
 
 // One journey, and the lowest price of a round trip with it. `offer` is the trip that has that
 // price.
@@ -12,8 +23,16 @@ pub view JourneyRow(side: Side, offer: Trip, axis: Axis, on.choose) {
   live journey = offer.leg(side)
   live is_picked = finder.board.picks.on(side) == @journey
   live is_exact = finder.board.picks.on(side.other()) is not none
+  live is_partner = @partner == @journey and not @is_picked
 
-  <li class.picked={@is_picked}>
+  <li
+    class.picked={@is_picked}
+    class.partner={@is_partner}
+    on.pointerenter={@pointed_at = (side, @journey)}
+    on.pointerleave={@pointed_at = none}
+    on.focusin={@pointed_at = (side, @journey)}
+    on.focusout={@pointed_at = none}
+  >
     <button class="plain journey" aria-pressed={@is_picked} on.click={on.choose()}>
       <span class="tick-box">
         if @is_picked { <Icon name={icons.check}/> }
@@ -25,6 +44,7 @@ pub view JourneyRow(side: Side, offer: Trip, axis: Axis, on.choose) {
           <Stamp time={@journey.lands()} usual_day={finder.search.day(side)}/>
         </span>
         <span class="takes">{words.duration(@journey.minutes())}</span>
+        if @is_partner { <span class="match" aria-hidden="true">"Best pairing"</span> }
         <span class="price">
           if not @is_exact { <small>"from "</small> }
           {words.dollars(offer.price())}
