@@ -1,22 +1,45 @@
 // What the traveler has asked for, and what follows from it.
 import locale
+import router
 import widgets/toasts
 import ./rules/filters { Filters }
 import ./rules/journeys { Journey }
+import ./rules/link
 import ./rules/picks { Board, Picks }
 import ./rules/search { Search, next_weekend }
 import ./rules/trips { Side, Trip }
 
-pub var search = next_weekend(today())
-pub var filters = Filters { min_hours_there: 24 }
+pub var search = link.read_search(linked("trip")) else next_weekend(today())
+pub var filters = link.read_filters(linked("filters")) else Filters { min_hours_there: 24 }
 
 // This keeps a pick that the search or the filters have set aside, so that undoing that change
 // brings it back.
-pub var wanted = Picks {}
+pub var wanted = link.read_picks(linked("picks"), @search.home)
 
 live choices = @search.choices()
 pub live board = Board(@choices, @filters, @wanted)
 pub live lowest_price = @board.lowest_price()
+
+live address: Href = {
+  (trip, picks) = (link.write_search(@search), link.write_picks(@board.picks))
+  "?trip={trip}&picks={picks}&filters={link.write_filters(@filters)}"
+}
+
+// The address is left alone until something changes, so a bookmark always opens on next weekend.
+var written_address = @address
+
+task keep_the_address {
+  restart on @address
+
+  // Browsers limit how often the address may change, and a slider would go over that.
+  await sleep(300ms)
+  if @address != @written_address {
+    router.replace(@address)
+    @written_address = @address
+  }
+}
+
+fn linked(name: Str) -> Text { router.query(name) else "" }
 
 fn today() -> Int {
   (locale.local_date(Clock.now()) else panic("the clock has no date")).day_number()

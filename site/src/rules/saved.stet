@@ -1,4 +1,4 @@
-// Finds journeys and trips again from their ids. An id comes from the browser's storage and may say
+// Finds journeys and trips again from their ids. An id comes from storage or a link and may say
 // anything, so it only names flights, and all the rest comes from the timetable.
 import ./journeys { Flight, Journey }
 import ./search { Search, first_day, last_day }

@@ -1,0 +1,30 @@
+import test_tabs { css, open_blank_tab, open_tab, wait }
+import ./driving { choose, picked, red_eye, tally }
+
+with test_tabs
+
+test "the address holds the search, the filters and the picks, for a reload or a friend" {
+  tab = open_tab("/")
+  tab.click("Thu 4 Mar $336")
+  tab.click("Up to 1")
+  choose(tab, "inbound", red_eye)
+  wait(1s)
+
+  friend = open_tab(tab.address(), browser: "friend")
+  expect friend.value("Leave on") == "2027-03-04" and picked(friend) == [red_eye]
+  expect tally(friend, "outbound") == tally(tab, "outbound")
+}
+
+test "a damaged address opens the usual first search" {
+  tab = open_tab("/?trip=bos.mars&filters=1.2&picks=121.x")
+  expect tally(tab, "outbound") == (60, 32_528)
+}
+
+test "the times don't depend on where the device is" {
+  tab = open_blank_tab()
+  tab.set_time_zone("Asia/Kathmandu")
+  tab.visit("/?trip=bos.syd.2027-03-05.2027-03-07")
+  tab.click("Clear filters")
+  expect tab.texts(css("#outbound .headline"))[0] == "Fri 11:45 → Sun 08:33 28h 48m from $1,985"
+  expect tab.texts(css("#inbound .headline"))[0] == "Sun 11:15 → Sun 20:09 24h 54m from $1,985"
+}
