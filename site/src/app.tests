@@ -134,3 +134,11 @@ test "pointing at a row marks the journey that gives it its price" {
   tab.hover(css("h1"))
   expect tab.count(css(".partner")) == 0
 }
+
+test "a field keeps what's entered when it passes from a good value to a bad one" {
+  tab = open_tab("/")
+  tab.type("Destination", "ord")
+  tab.type("Destination", "bos")
+  expect tab.value("Destination") == "bos"
+  expect tab.has_text(role(:alert), "Choose two different cities.")
+}

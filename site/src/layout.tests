@@ -1,5 +1,5 @@
-// These need a real layout, so they run in Chromium.
-import test_tabs { css, open_tab, role }
+// These need a real layout or real fields, so they run in Chromium.
+import test_tabs { browser_only, css, open_tab, role }
 import ./driving { choose, evening_nonstop, prices, sunday_nonstop }
 
 with test_tabs
@@ -32,4 +32,12 @@ test "on a phone, she can start with the return and is taken on to the outbound"
   tab.click("Pin trip")
   expect tab.is_visible("34h 34m in San Francisco")
   expect not tab.overflows_horizontally(css("html"))
+}
+
+test "a date can be typed a key at a time" {
+  browser_only()
+  tab = open_tab("/")
+  tab.focus("Leave on")
+  for digit in "12242027".chars { tab.press("{digit}") }
+  expect tab.value("Leave on") == "2027-12-24" and tab.value("Be home on") == "2027-12-26"
 }

@@ -11,6 +11,7 @@ pub view SearchForm() {
   var destination = finder.search.destination
   var leave_on: time.Date? = none
   var home_on: time.Date? = none
+  var last_seen: Search? = none
 
   // How things stood when the field that has the focus got it.
   var search_before = finder.search
@@ -22,6 +23,9 @@ pub view SearchForm() {
   task follow_the_search {
     restart on finder.search
 
+    // A change that this form made mustn't overwrite what's being typed.
+    if @last_seen == finder.search { return }
+    @last_seen = finder.search
     (@home, @destination) = (finder.search.home, finder.search.destination)
     @leave_on = time.Date.from_day_number(finder.search.leave_day)
     @home_on = time.Date.from_day_number(finder.search.home_day)
@@ -32,7 +36,9 @@ pub view SearchForm() {
   }
 
   fn apply() {
-    finder.look_for(if @typed is some(typed) and @problem is none { typed } else { @search_before })
+    next = if @typed is some(typed) and @problem is none { typed } else { @search_before }
+    @last_seen = next
+    finder.look_for(next)
   }
 
   // Leaving after the day home moves the whole trip.
@@ -47,6 +53,7 @@ pub view SearchForm() {
   }
 
   fn swap_cities() {
+    begin_edit()
     (@home, @destination) = (@destination, @home)
     apply()
   }
