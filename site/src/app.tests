@@ -142,3 +142,8 @@ test "a field keeps what's entered when it passes from a good value to a bad one
   expect tab.value("Destination") == "bos"
   expect tab.has_text(role(:alert), "Choose two different cities.")
 }
+
+test "nothing that's clicked or typed makes the page panic" {
+  set_time_limit(180s)
+  open_tab("/?trip=hnd.hnl.2027-03-12.2027-03-15").run_random_steps(100)
+}

@@ -1,5 +1,5 @@
 // These need a real layout or real fields, so they run in Chromium.
-import test_tabs { browser_only, css, open_tab, role }
+import test_tabs { css, open_tab, role }
 import ./driving { choose, evening_nonstop, prices, sunday_nonstop }
 
 with test_tabs
@@ -35,9 +35,17 @@ test "on a phone, she can start with the return and is taken on to the outbound"
 }
 
 test "a date can be typed a key at a time" {
-  browser_only()
   tab = open_tab("/")
   tab.focus("Leave on")
   for digit in "12242027".chars { tab.press("{digit}") }
   expect tab.value("Leave on") == "2027-12-24" and tab.value("Be home on") == "2027-12-26"
+  expect tab.texts(css(".days [aria-pressed=true] small")) == ["Fri 24 Dec", "Sun 26 Dec"]
+}
+
+test "the ribbon gives the stay and its nights their share of the trip" {
+  tab = open_tab("/?picks=121.20882_130.20884")
+  minute = tab.bounding_box(css(".ribbon")).width / (46.0 * 60.0 + 53.0)
+  minutes =
+    tab.bounding_boxes(css(".ribbon .sky, .ribbon .night")).map(it => (it.width / minute).round())
+  expect minutes == [34.0 * 60.0 + 34.0, 540.0, 540.0]
 }
