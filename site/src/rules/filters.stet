@@ -2,6 +2,7 @@
 import ./clock { Time, hour, minutes_per_day }
 import ./journeys { Journey }
 import ./trips { Side, Trip }
+import ./airlines { Airline }
 
 // A range of local times on any day, including both of its ends.
 pub data Hours { earliest: Int = 0, latest: Int = minutes_per_day } where earliest <= latest
@@ -44,13 +45,33 @@ pub fn Filters.allow(self, trip: Trip) -> Bool {
   // However the filters are set, nobody is offered a return that leaves before they can catch it.
   spec stay = trip.inbound.leaves().utc - trip.outbound.lands().utc
   claim if result { stay >= trip.outbound.to().minimum_connection }
-  claim if result { stay >= @min_hours_there * 60 }
-  claim if result and @budget is some(budget) { trip.price() <= budget }
+
+  // A trip passes if it meets every filter, and only then.
+  spec is_affordable = if @budget is some(budget) { trip.price() <= budget } else { true }
+  spec has_one_airline = any airline: Airline {
+    trip.outbound.is_all_on(airline) and trip.inbound.is_all_on(airline)
+  }
+
+  claim result
+    == (trip.can_be_flown()
+      and stay >= @min_hours_there * 60
+      and is_affordable
+      and (has_one_airline or not @needs_one_airline)
+      and @suits(trip.outbound, @outbound)
+      and @suits(trip.inbound, @inbound))
 
   if not trip.can_be_flown() or trip.minutes_there() < @min_hours_there * hour { return false }
   if @needs_one_airline and trip.sole_airline() is none { return false }
   if @budget is some(most) and trip.price() > most { return false }
   @allow_leg(:outbound, trip.outbound) and @allow_leg(:inbound, trip.inbound)
+}
+
+spec fn Filters.suits(self, journey: Journey, hours: LegHours) -> Bool {
+  has_few_stops = if @max_stops is some(most) { journey.flights.size <= most + 1 } else { true }
+  hours.leaves.earliest <= journey.leaves().minute_of_day() <= hours.leaves.latest
+    and hours.lands.earliest <= journey.lands().minute_of_day() <= hours.lands.latest
+    and has_few_stops
+    and not (@avoids_overnight and journey.has_overnight_wait())
 }
 
 pub const dinner_time = 18 * hour

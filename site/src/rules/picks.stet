@@ -90,6 +90,24 @@ pub fn Board.best_partner(self, side: Side, journey: Journey) -> Journey? {
 
 // The least that a trip with these picks can cost.
 pub fn Board.lowest_price(self) -> Int? {
+  claim if result is some(lowest) {
+    any trip: Trip {
+      trip.price() == lowest
+        and @filters.allow(trip)
+        and @is_open(:outbound, trip.outbound)
+        and @is_open(:inbound, trip.inbound)
+    }
+  }
+
+  claim every outbound in @choices.outbound {
+    every inbound in @choices.inbound {
+      trip = Trip { outbound, inbound }
+      if @filters.allow(trip) and @is_open(:outbound, outbound) and @is_open(:inbound, inbound) {
+        result is some(lowest) and lowest <= trip.price()
+      }
+    }
+  }
+
   if @picks.trip() is some(trip) { return trip.price() }
   lowest_price(@list(if @picks.outbound is none { :outbound } else { :inbound }))
 }
