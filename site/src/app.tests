@@ -143,6 +143,15 @@ test "a field keeps what's entered when it passes from a good value to a bad one
   expect tab.has_text(role(:alert), "Choose two different cities.")
 }
 
+test "the tips on a timeline name its flights and its waits" {
+  tab = open_tab("/?picks=812.20882-820.20883")
+  expect tab.attribute(css(".picked .flight:last-child"), "data-tip")
+    == "Lark 820: DEN 06:30 → SFO 08:16"
+  expect tab.attribute(css(".picked .wait"), "data-tip")
+    == "9h 32m overnight in Denver, where the minimum is 35m"
+  expect tab.texts(css("#outbound .midnight")) == ["Sat", "Sat"]
+}
+
 test "nothing that's clicked or typed makes the page panic" {
   set_time_limit(180s)
   open_tab("/?trip=hnd.hnl.2027-03-12.2027-03-15").run_random_steps(100)

@@ -56,7 +56,7 @@ select { grid-area: 1 / 2 / 3; font-size: 0.82rem; }
   background: var(--card);
 }
 
-ul { margin: 0; padding: 0; list-style: none; }
+ul { margin: -1px 0 0; padding: 0; list-style: none; }
 
 .set-aside {
   display: flex;

@@ -1,7 +1,7 @@
 li {
   --row-background: var(--card);
   margin: 0;
-  border-bottom: 1px solid var(--border);
+  border-top: 1px solid var(--border);
   background: var(--row-background);
   /* Laying out the rows that are out of sight took most of the time as a slider moved. */
   content-visibility: auto;

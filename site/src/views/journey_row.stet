@@ -44,7 +44,9 @@ pub view JourneyRow(side: Side, offer: Trip, axis: Axis, on.choose) {
           <Stamp time={@journey.lands()} usual_day={finder.search.day(side)}/>
         </span>
         <span class="takes">{words.duration(@journey.minutes())}</span>
-        if @is_partner { <span class="match" aria-hidden="true">"Best pairing"</span> }
+        if @is_partner {
+          <span class="match" aria-hidden="true">"Cheapest partner"</span>
+        }
         <span class="price">
           if not @is_exact { <small>"from "</small> }
           {words.dollars(offer.price())}
