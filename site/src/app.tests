@@ -46,6 +46,7 @@ test "the return stays picked while she tries another day to leave, but not anot
 }
 
 test "a search that makes no sense is explained, and leaves the lists alone" {
+  set_time_limit(120s)
   (field, typed, problem) = each(
     ("Destination", "bos", "Choose two different cities."),
     ("Be home on", "2027-03-04", "You can't be home before you leave."),

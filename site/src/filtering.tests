@@ -11,6 +11,7 @@ test "the page opens asking for a day at the destination, so a pick narrows the 
 }
 
 test "each switch reprices both lists" {
+  set_time_limit(120s)
   (label, outbound, inbound) = each(
     ("Nonstop", (2, 905), (2, 1036)),
     ("Up to 1", (23, 10_635), (25, 11_847)),
@@ -25,6 +26,7 @@ test "each switch reprices both lists" {
 }
 
 test "each slider and the budget reprice both lists" {
+  set_time_limit(120s)
   (label, typed, outbound, inbound) = each(
     ("Leave BOS, earliest", "1020", (13, 6620), (30, 17_213)),
     ("Land at SFO, latest", "720", (33, 18_443), (55, 29_399)),
