@@ -28,18 +28,21 @@ pub fn minutes_between(start: Time, end: Time) -> Int {
 
 // Whether any of the time from start to end falls between 01:00 and 05:00 on the local clock.
 pub fn is_overnight(start: Time, end: Time) -> Bool {
-  claim every minute in start.local()..end.local() {
-    if 60 <= minute.floor_mod(1440) < 300 { result }
-  }
-
-  claim if start.day() == end.day() and start.minute_of_day() >= 300 { not result }
+  claim result == reaches_the_night(start, end)
 
   night = if start.minute_of_day() < 5 * hour { start.day() } else { start.day() + 1 }
-  one_o_clock = night * minutes_per_day + hour
-
-  // The start is tested too, since the clock can read earlier at the end on the night it goes back.
-  start.local() >= one_o_clock or end.local() > one_o_clock
+  first_night_minute = max(start.local(), night * minutes_per_day + hour)
+  prove is_at_night(first_night_minute)
+  first_night_minute < start.local() + minutes_between(start, end)
 }
+
+// This reads every minute on the start's clock. No airport changes its clocks before 01:00 or after
+// 05:00, so by the time they change, the answer is settled.
+pub spec fn reaches_the_night(start: Time, end: Time) -> Bool {
+  any minute in start.utc + start.offset..end.utc + start.offset { is_at_night(minute) }
+}
+
+spec fn is_at_night(minute: Int) -> Bool { 60 <= minute.floor_mod(1440) < 300 }
 
 // Monday is 0 and Sunday is 6.
 pub fn weekday(day: Int) -> Int { (day + 3).floor_mod(7) }

@@ -1,3 +1,4 @@
+import ./airports { Airport }
 import ./samples { at, day }
 
 test "a duration allows for time zones and midnight" {
@@ -22,8 +23,29 @@ test "a wait is overnight if it reaches into the time from 01:00 to 05:00" {
   expect is_overnight_in_delhi("15 22:00", "16 07:00")
   expect is_overnight_in_delhi("15 23:00", "16 01:01")
   expect is_overnight_in_delhi("16 04:59", "16 07:00")
+  expect not is_overnight_in_delhi("15 23:00", "16 00:30")
   expect not is_overnight_in_delhi("15 23:00", "16 01:00")
   expect not is_overnight_in_delhi("16 05:00", "16 23:00")
+}
+
+test "on a night when the clocks change, a wait is overnight if they show 01:00 to 05:00 in it" {
+  (airport, evening) = each(
+    (Airport.ord, "2027-03-13 23:00"),
+    (Airport.ord, "2027-11-06 23:00"),
+    (Airport.lhr, "2027-03-27 23:00"),
+    (Airport.lhr, "2027-10-30 23:00"),
+    (Airport.syd, "2027-04-03 23:00"),
+    (Airport.syd, "2027-10-02 23:00"),
+  )
+  first = at(airport, evening).utc
+  night = List.filled_by(8 * 60, minute => airport.time_at(first + minute))
+  for i, start in night {
+    var has_seen_night = false
+    for end in night[i..] {
+      expect (start, end, is_overnight(start, end)) == (start, end, has_seen_night)
+      if 60 <= end.minute_of_day() < 300 { has_seen_night = true }
+    }
+  }
 }
 
 expect weekday(day("2027-01-17")) == 6

@@ -1,7 +1,7 @@
 // A journey is one or more flights that a traveler can really take, one after another.
 import ./airlines { Airline }
 import ./airports { Airport }
-import ./clock { Time, is_overnight, minutes_between }
+import ./clock { Time, is_overnight, minutes_between, reaches_the_night }
 
 pub type Dollars = Int where it >= 0
 
@@ -85,6 +85,11 @@ pub fn Wait.is_overnight(self) -> Bool { is_overnight(@starts, @ends) }
 
 pub fn Journey.waits(self) -> List<Wait> {
   claim result.size == @stops()
+  claim every i, wait in result {
+    wait
+      == Wait { airport: @flights[i].to, starts: @flights[i].lands, ends: @flights[i + 1].leaves }
+  }
+
   claim every wait in result {
     wait.ends.utc - wait.starts.utc >= wait.airport.minimum_connection
   }
@@ -92,7 +97,12 @@ pub fn Journey.waits(self) -> List<Wait> {
   List.filled_by(@stops(), i => Wait(@flights[i], @flights[i + 1]))
 }
 
-pub fn Journey.has_overnight_wait(self) -> Bool { @waits().any(wait => wait.is_overnight()) }
+pub fn Journey.has_overnight_wait(self) -> Bool {
+  claim result
+    == any i in 1..@flights.size { reaches_the_night(@flights[i - 1].lands, @flights[i].leaves) }
+
+  @waits().any(wait => wait.is_overnight())
+}
 
 // Each flight's number and day, which is enough to find the journey in the timetable again.
 pub fn Journey.id(self) -> Text {
