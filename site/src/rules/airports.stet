@@ -51,9 +51,16 @@ pub fn Airport.time_at(self, utc: Int) -> Time {
   Time { utc, offset: zones[Int(self)].offset_at(moment).seconds / 60 }
 }
 
+// Whether a time has the offset that this airport's clocks have at that instant.
+pub spec fn Airport.shows(self, time: Time) -> Bool {
+  @time_at(time.utc) returns _ and @time_at(time.utc) == time
+}
+
 // When this airport's clocks show a minute of a day. If they show it twice, this is the first time.
 // If they skip it, this is when they would have shown it.
 pub fn Airport.time_on(self, day: Int, minute: Int) -> Time {
+  claim @shows(result)
+
   local = day * minutes_per_day + minute
   before = @time_at(local - minutes_per_day).offset
   after = @time_at(local + minutes_per_day).offset

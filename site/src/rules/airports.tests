@@ -27,6 +27,22 @@ test "each airport's clocks agree with the tz database at every hour of a year" 
   }
 }
 
+test "they change when the tz database says, in every year of the timetable" {
+  airport = each(Airport.all)
+  reference = tzdata.load(iana_name(airport)) else panic("no such zone")
+  for date in day("2019-12-25")..day("2100-01-08") {
+    var instants: List<Int> = [date * 1440]
+    if reference.next_change(Moment.epoch() + 24h * date) is some(change) {
+      instants.extend([change.ms() / 60_000 - 1, change.ms() / 60_000])
+    }
+
+    for utc in instants {
+      expect airport.time_at(utc).offset * 60
+        == reference.offset_at(Moment.epoch() + 1m * utc).seconds
+    }
+  }
+}
+
 test "a time that's skipped is an hour later, and one that's repeated is the first" {
   expect at(:jfk, "2027-03-14 02:30") == at(:jfk, "2027-03-14 03:30")
   expect at(:jfk, "2027-11-07 01:30").offset == -240

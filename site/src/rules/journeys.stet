@@ -5,14 +5,34 @@ import ./clock { Time, is_overnight, minutes_between, reaches_the_night }
 
 pub type Dollars = Int where it >= 0
 
-pub data Flight {
+// Only Flight.new makes a Flight, so these claims hold for every one that the page shows.
+pub type Flight {
+  pub readonly airline: Airline,
+  pub readonly number: Int,
+  pub readonly from: Airport,
+  pub readonly to: Airport,
+  pub readonly leaves: Time,
+  pub readonly lands: Time,
+  pub readonly fare: Dollars,
+}
+  // Each time is on the clocks of the airport where it happens.
+  claim @from.shows(@leaves) and @to.shows(@lands)
+  // It goes somewhere else, and takes some time.
+  claim @from != @to and @leaves.utc < @lands.utc
+
+pub fn Flight.new(
   airline: Airline,
   number: Int,
   from: Airport,
   to: Airport,
   leaves: Time,
-  lands: Time,
+  minutes: Int,
   fare: Dollars,
+) -> Flight {
+  require from != to and minutes > 0
+  proved require from.shows(leaves)
+
+  Flight { airline, number, from, to, leaves, lands: to.time_at(leaves.utc + minutes), fare }
 }
 
 pub fn Flight.minutes(self) -> Int { minutes_between(@leaves, @lands) }

@@ -27,15 +27,8 @@ pub fn flight(
   airline: Airline = :lark,
   fare: Dollars = 100,
 ) -> Flight {
-  Flight {
-    airline,
-    number: 1,
-    from,
-    to,
-    leaves: at(from, "2027-01-{leaves}"),
-    lands: at(to, "2027-01-{lands}"),
-    fare,
-  }
+  (start, end) = (at(from, "2027-01-{leaves}"), at(to, "2027-01-{lands}"))
+  Flight(airline, 1, from, to, start, end.utc - start.utc, fare)
 }
 
 pub fn journey(flights: [Flight]) -> Journey {

@@ -1,7 +1,7 @@
 // Turns the weekly timetable in timetable.txt into the flights of particular days.
 import ./airlines { Airline }
 import ./airports { Airport }
-import ./clock { hour, weekday }
+import ./clock { hour, minutes_per_day, weekday }
 import ./journeys { Dollars, Flight }
 
 // A flight that's repeated every week. It leaves at the same local time all year.
@@ -14,7 +14,7 @@ data Service {
   minutes: Int,
   base_fare: Dollars,
   weekdays: List<Bool>,
-}
+} where from != to and minutes > 0 and 0 <= leaves_at < minutes_per_day
 
 const source: Str = embed "timetable.txt"
 
@@ -62,18 +62,9 @@ fn Service.fare_on(self, day: Int) -> Dollars {
 fn Service.flight_on(self, day: Int) -> Flight {
   // A flight takes the timetable's minutes, even on a night when either airport's clocks change.
   claim result.lands.utc - result.leaves.utc == @minutes
+  claim (result.airline, result.number, result.from, result.to) == (@airline, @number, @from, @to)
 
-  leaves = @from.time_on(day, @leaves_at)
-  lands = @to.time_at(leaves.utc + @minutes)
-  Flight {
-    airline: @airline,
-    number: @number,
-    from: @from,
-    to: @to,
-    leaves,
-    lands,
-    fare: @fare_on(day),
-  }
+  Flight(@airline, @number, @from, @to, @from.time_on(day, @leaves_at), @minutes, @fare_on(day))
 }
 
 // The flights that leave an airport on one day of its own calendar.

@@ -19,6 +19,16 @@ test "a flight lands an hour later or earlier by the clock if the clocks change 
   expect flight(131, "2027-11-06").lands == at(:bos, "2027-11-07 06:18")
 }
 
+test "every service leaves at the timetable's local time, on every day of a year" {
+  for service in services {
+    for date in day("2027-01-01")..day("2028-01-01") {
+      leaves = service.flight_on(date).leaves
+      expect (service.number, leaves.day(), leaves.minute_of_day())
+        == (service.number, date, service.leaves_at)
+    }
+  }
+}
+
 test "a service only flies on its own days" {
   monday = day("2027-01-11")
   flies = List.filled_by(7, i => departures(:hnd, monday + i).any(it => it.to == :ktm))
