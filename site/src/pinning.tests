@@ -66,6 +66,12 @@ test "saved pins that are damaged or repeated are passed over" {
   expect pinned(tab) == [sunday_pin]
 }
 
+test "a saved pin that waits three days in New York is passed over" {
+  tab = open_tab("/")
+  tab.store(:local, "pins", `{"ids": ["150.20833-100.20836_130.20839", "121.20882_130.20884"]}`)
+  expect pinned(tab) == [sunday_pin]
+}
+
 test "the comparison has each pin's figures, marks the best and sorts by any of them" {
   tab = open_with_two_pins()
   tab.click("Compare")

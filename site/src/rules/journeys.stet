@@ -1,7 +1,11 @@
 // A journey is one or more flights that a traveler can really take, one after another.
 import ./airlines { Airline }
 import ./airports { Airport }
-import ./clock { Time, is_overnight, minutes_between, reaches_the_night }
+import ./clock { Time, hour, is_overnight, minutes_between, reaches_the_night }
+
+pub const max_stops = 2
+const longest_wait_by_day = 6 * hour
+const longest_wait_overnight = 15 * hour
 
 pub type Dollars = Int where it >= 0
 
@@ -38,6 +42,9 @@ pub fn Flight.new(
 pub fn Flight.minutes(self) -> Int { minutes_between(@leaves, @lands) }
 
 pub fn connects(first: Flight, next: Flight) -> Bool {
+  claim result
+    == (next.from == first.to and next.leaves.utc >= first.lands.utc + next.from.minimum_connection)
+
   first.to == next.from and minutes_between(first.lands, next.leaves) >= first.to.minimum_connection
 }
 
@@ -48,6 +55,31 @@ pub type Journey { pub readonly flights: List<Flight> }
     @flights[i].from == @flights[i - 1].to
       and @flights[i].leaves.utc - @flights[i - 1].lands.utc >= @flights[i].from.minimum_connection
   }
+  claim is_within_the_limits(@flights)
+
+// README.md's limits on stops, repeated airports and waits.
+spec fn is_within_the_limits(flights: [Flight]) -> Bool {
+  visits_nowhere_twice = every later in 0..flights.size {
+    every earlier in 0..=later { flights[earlier].from != flights[later].to }
+  }
+
+  has_no_long_wait = every i in 1..flights.size {
+    flights[i].leaves.utc - flights[i - 1].lands.utc
+      <= if sleeps_before(flights, i) { 900 } else { 360 }
+  }
+
+  sleeps_at_most_once = every later in 1..flights.size {
+    every earlier in 1..later {
+      not (sleeps_before(flights, earlier) and sleeps_before(flights, later))
+    }
+  }
+
+  flights.size <= 3 and visits_nowhere_twice and has_no_long_wait and sleeps_at_most_once
+}
+
+spec fn sleeps_before(flights: [Flight], i: Int) -> Bool {
+  0 < i < flights.size and reaches_the_night(flights[i - 1].lands, flights[i].leaves)
+}
 
 pub fn Journey.new(flight: Flight) -> Journey {
   claim result.flights == [flight]
@@ -55,13 +87,24 @@ pub fn Journey.new(flight: Flight) -> Journey {
   Journey { flights: [flight] }
 }
 
-// This journey with one more flight, or none if that connection can't be made.
+// This journey with one more flight, or none if that can't be caught or would break a limit.
 pub fn Journey.followed_by(self, next: Flight) -> Journey? {
-  claim (result is not none) == connects(@last_flight(), next)
+  claim (result is not none)
+    == (connects(@last_flight(), next) and is_within_the_limits(@flights + [next]))
   claim if result is some(longer) { longer.flights == @flights + [next] }
 
-  if not connects(@last_flight(), next) { return none }
+  if not connects(@last_flight(), next) or @stops() >= max_stops { return none }
+  if @flights.any(flown => flown.from == next.to) { return none }
+  if not @can_bear(Wait(@last_flight(), next)) { return none }
   Journey { flights: @flights + [next] }
+}
+
+fn Journey.can_bear(self, wait: Wait) -> Bool {
+  if wait.is_overnight() {
+    wait.minutes() <= longest_wait_overnight and not @has_overnight_wait()
+  } else {
+    wait.minutes() <= longest_wait_by_day
+  }
 }
 
 pub fn Journey.last_flight(self) -> Flight { @flights[@flights.size - 1] }
@@ -118,8 +161,7 @@ pub fn Journey.waits(self) -> List<Wait> {
 }
 
 pub fn Journey.has_overnight_wait(self) -> Bool {
-  claim result
-    == any i in 1..@flights.size { reaches_the_night(@flights[i - 1].lands, @flights[i].leaves) }
+  claim result == any i in 1..@flights.size { sleeps_before(@flights, i) }
 
   @waits().any(wait => wait.is_overnight())
 }

@@ -10,6 +10,19 @@ test "a connection may be as short as its airport's minimum, and no shorter" {
   expect to_london.followed_by(flight(:lhr, "16 00:29", :del, "16 14:30")) is none
 }
 
+test "a wait may last 6 hours by day and 15 overnight, and no longer" {
+  by_day = Journey(flight(:bos, "15 07:00", :den, "15 09:30"))
+  expect by_day.followed_by(flight(:den, "15 15:30", :sfo, "15 17:15")) is not none
+  expect by_day.followed_by(flight(:den, "15 15:31", :sfo, "15 17:15")) is none
+
+  by_night = Journey(flight(:bos, "15 15:30", :den, "15 18:00"))
+  expect by_night.followed_by(flight(:den, "16 09:00", :sfo, "16 10:45")) is not none
+  expect by_night.followed_by(flight(:den, "16 09:01", :sfo, "16 10:45")) is none
+
+  // This is past midnight, but isn't overnight.
+  expect by_night.followed_by(flight(:den, "16 00:30", :sfo, "16 02:15")) is none
+}
+
 test "the next flight has to leave from where the last one landed" {
   to_denver = Journey(flight(:bos, "15 07:00", :den, "15 09:30"))
   expect to_denver.followed_by(flight(:ord, "15 15:00", :sfo, "15 17:40")) is none

@@ -1,12 +1,7 @@
 // Builds every sensible journey between two airports from the timetable.
 import ./airports { Airport }
-import ./clock { hour }
-import ./journeys { Journey, Wait }
+import ./journeys { Journey, max_stops }
 import ./timetable
-
-const max_stops = 2
-const longest_wait_by_day = 6 * hour
-const longest_wait_overnight = 15 * hour
 
 pub fn leaving_on(from: Airport, to: Airport, day: Int) -> List<Journey> {
   var found = List<Journey>()
@@ -33,27 +28,15 @@ pub fn landing_on(from: Airport, to: Airport, day: Int) -> List<Journey> {
   found
 }
 
-// The ways to go on by one more flight, to an airport that the journey hasn't been to.
+// The ways to go on by one more flight.
 fn continuations(journey: Journey) -> List<Journey> {
   (here, day) = (journey.to(), journey.lands().day())
-  has_slept = journey.has_overnight_wait()
   onward = timetable.departures(here, day) + timetable.departures(here, day + 1)
-  onward
-    .filter(next => journey.flights.all(flown => flown.from != next.to))
-    .filter(next => is_bearable(Wait(journey.last_flight(), next), has_slept))
-    .filter_map(next => journey.followed_by(next))
-}
-
-fn is_bearable(wait: Wait, has_slept: Bool) -> Bool {
-  if wait.is_overnight() {
-    not has_slept and wait.minutes() <= longest_wait_overnight
-  } else {
-    wait.minutes() <= longest_wait_by_day
-  }
+  onward.filter_map(next => journey.followed_by(next))
 }
 
 // Whether the journey is too far out of the way, even if it goes straight to its goal from here.
-fn is_detour(journey: Journey, goal: Airport) -> Bool {
+pub fn is_detour(journey: Journey, goal: Airport) -> Bool {
   flown = journey.flights.sum(flight => flight.from.km_to(flight.to))
   flown + journey.to().km_to(goal) > journey.from().km_to(goal) * 1.3 + 2000.0
 }

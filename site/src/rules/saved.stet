@@ -1,6 +1,7 @@
 // Finds journeys and trips again from their ids. An id comes from storage or a link and may say
 // anything, so it only names flights, and all the rest comes from the timetable.
 import ./journeys { Flight, Journey }
+import ./routes { is_detour }
 import ./search { Search, first_day, last_day }
 import ./timetable
 import ./trips { Trip }
@@ -20,7 +21,9 @@ pub fn find_journey(id: Str) -> Journey? {
     journey = if journey is some(so_far) { try so_far.followed_by(flight) } else { Journey(flight) }
   }
 
-  journey
+  // The Journey type keeps the other limits. This one depends on where the journey ends.
+  whole = try journey
+  if is_detour(whole, whole.to()) { none } else { whole }
 }
 
 fn find_flight(id: Str) -> Flight? {

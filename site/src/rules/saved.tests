@@ -25,6 +25,21 @@ test "an id can't make a trip that the timetable doesn't allow" {
   expect find_journey("150.20882-101.20882") is not none
 }
 
+test "an id can't make a journey that the search wouldn't offer" {
+  expect find_trip("150.20833-100.20836_130.20839") is none
+
+  // Each of these breaks just one limit.
+  (id, why) = each(
+    ("150.20833-102.20833", "waits 9h 21m by day"),
+    ("153.20833-101.20834", "waits 16h 56m overnight"),
+    ("180.20833-510.20834-480.20835", "waits two nights"),
+    ("151.20833-651.20833-661.20833-823.20833", "stops three times"),
+    ("150.20833-140.20833-811.20833", "is in Boston twice"),
+    ("1210.20833-1220.20834", "goes to New York by way of Reykjavík"),
+  )
+  expect (why, find_journey(id)) == (why, none)
+}
+
 test "nonsense finds nothing" {
   expect find_journey(each("", "-", "121", "121.", "9.20882", "121.9223372036854775807")) is none
 }
