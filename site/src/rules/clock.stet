@@ -11,6 +11,8 @@ pub fn Time.local(self) -> Int { @utc + @offset }
 
 pub fn Time.day(self) -> Int { @local().floor_div(minutes_per_day) }
 
+pub spec fn Time.is_on(self, day: Int) -> Bool { day * 1440 <= @utc + @offset < (day + 1) * 1440 }
+
 pub fn Time.minute_of_day(self) -> Int {
   claim 0 <= result < 1440 and @day() * 1440 + result == @utc + @offset
 

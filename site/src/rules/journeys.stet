@@ -115,6 +115,16 @@ pub fn Journey.lands(self) -> Time { @last_flight().lands }
 pub fn Journey.stops(self) -> Int { @flights.size - 1 }
 pub fn Journey.fare(self) -> Int { @flights.sum(flight => flight.fare) }
 
+pub spec fn Journey.joins(self, from: Airport, to: Airport) -> Bool {
+  @flights[0].from == from and @flights[@flights.size - 1].to == to
+}
+
+pub spec fn Journey.leaves_on(self, day: Int) -> Bool { @flights[0].leaves.is_on(day) }
+
+pub spec fn Journey.lands_on(self, day: Int) -> Bool {
+  @flights[@flights.size - 1].lands.is_on(day)
+}
+
 pub fn Journey.minutes(self) -> Int {
   claim result == minutes_flying_and_waiting(@flights)
 

@@ -4,9 +4,14 @@ import ./journeys { Journey, max_stops }
 import ./timetable
 
 pub fn leaving_on(from: Airport, to: Airport, day: Int) -> List<Journey> {
+  claim every journey in result { journey.joins(from, to) and journey.leaves_on(day) }
+
   var found = List<Journey>()
   var begun = timetable.departures(from, day).map(flight => Journey(flight))
   while begun.pop() is some(journey) {
+    invariant every it in begun { it.flights[0].from == from and it.leaves_on(day) }
+    invariant every it in found { it.joins(from, to) and it.leaves_on(day) }
+
     if journey.to() == to {
       found.push(journey)
     } else if journey.stops() < max_stops and not is_detour(journey, to) {
@@ -20,6 +25,8 @@ pub fn leaving_on(from: Airport, to: Airport, day: Int) -> List<Journey> {
 // The longest journeys land three days after they leave, and one that crosses the date line can
 // land on the day before.
 pub fn landing_on(from: Airport, to: Airport, day: Int) -> List<Journey> {
+  claim every journey in result { journey.joins(from, to) and journey.lands_on(day) }
+
   var found = List<Journey>()
   for leaving in day - 3..=day + 1 {
     found.append(leaving_on(from, to, leaving).filter(journey => journey.lands().day() == day))
@@ -30,6 +37,8 @@ pub fn landing_on(from: Airport, to: Airport, day: Int) -> List<Journey> {
 
 // The ways to go on by one more flight.
 fn continuations(journey: Journey) -> List<Journey> {
+  claim every longer in result { longer.flights[0] == journey.flights[0] }
+
   (here, day) = (journey.to(), journey.lands().day())
   onward = timetable.departures(here, day) + timetable.departures(here, day + 1)
   onward.filter_map(next => journey.followed_by(next))

@@ -28,6 +28,10 @@ pub fn next_weekend(today: Int) -> Search {
 }
 
 pub fn Search.of_trip(trip: Trip) -> Search {
+  claim if trip.can_be_flown() {
+    result.asks_for(:outbound, trip.outbound) and result.asks_for(:inbound, trip.inbound)
+  }
+
   Search {
     home: trip.outbound.from(),
     destination: trip.outbound.to(),
@@ -47,13 +51,26 @@ pub fn Search.day(self, side: Side) -> Int {
 }
 
 pub fn Search.with_day(self, side: Side, day: Int) -> Search {
+  claim (result.home, result.destination) == (@home, @destination)
+  claim result.day(side) == day and result.day(side.other()) == @day(side.other())
+
   match side {
     :outbound => Search { ..self, leave_day: day }
     :inbound => Search { ..self, home_day: day }
   }
 }
 
+// Whether a journey joins this search's cities, in this side's direction and on its day.
+pub spec fn Search.asks_for(self, side: Side, journey: Journey) -> Bool {
+  match side {
+    :outbound => journey.joins(@home, @destination) and journey.leaves_on(@leave_day)
+    :inbound => journey.joins(@destination, @home) and journey.lands_on(@home_day)
+  }
+}
+
 pub fn Search.journeys(self, side: Side) -> List<Journey> {
+  claim every journey in result { @asks_for(side, journey) }
+
   match side {
     :outbound => routes.leaving_on(@home, @destination, @leave_day)
     :inbound => routes.landing_on(@destination, @home, @home_day)
@@ -61,5 +78,8 @@ pub fn Search.journeys(self, side: Side) -> List<Journey> {
 }
 
 pub fn Search.choices(self) -> Choices {
+  claim every journey in result.outbound { @asks_for(:outbound, journey) }
+  claim every journey in result.inbound { @asks_for(:inbound, journey) }
+
   Choices { outbound: @journeys(:outbound), inbound: @journeys(:inbound) }
 }

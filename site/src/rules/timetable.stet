@@ -63,12 +63,19 @@ fn Service.flight_on(self, day: Int) -> Flight {
   // A flight takes the timetable's minutes, even on a night when either airport's clocks change.
   claim result.lands.utc - result.leaves.utc == @minutes
   claim (result.airline, result.number, result.from, result.to) == (@airline, @number, @from, @to)
+  claim result.leaves.is_on(day)
 
-  Flight(@airline, @number, @from, @to, @from.time_on(day, @leaves_at), @minutes, @fare_on(day))
+  leaves = @from.time_on(day, @leaves_at)
+
+  // No zone here skips the hour before midnight, but the proofs don't read the zones' rules.
+  if leaves.day() != day { panic("a clock change moved a flight to another day") }
+  Flight(@airline, @number, @from, @to, leaves, @minutes, @fare_on(day))
 }
 
 // The flights that leave an airport on one day of its own calendar.
 pub fn departures(airport: Airport, day: Int) -> List<Flight> {
+  claim every flight in result { flight.from == airport and flight.leaves.is_on(day) }
+
   services
     .filter(service => service.from == airport and service.weekdays[weekday(day)])
     .map(service => service.flight_on(day))

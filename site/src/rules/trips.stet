@@ -29,6 +29,12 @@ pub fn Trip.id(self) -> Text { "{@outbound.id()}_{@inbound.id()}" }
 
 // Turning round is a connection too, so it needs the destination's minimum time.
 pub fn Trip.can_be_flown(self) -> Bool {
+  spec arrival = @outbound.flights[@outbound.flights.size - 1]
+  spec stay = @inbound.flights[0].leaves.utc - arrival.lands.utc
+  claim result
+    == (@inbound.joins(arrival.to, @outbound.flights[0].from)
+      and stay >= arrival.to.minimum_connection)
+
   connects(@outbound.last_flight(), @inbound.flights[0]) and @inbound.to() == @outbound.from()
 }
 
