@@ -43,6 +43,20 @@ test "they change when the tz database says, in every year of the timetable" {
   }
 }
 
+test "distances are within 1% of the real ones" {
+  (from, to, km) = each(
+    (Airport.bos, Airport.sfo, 4352.0),
+    (Airport.jfk, Airport.lhr, 5555.0),
+    (Airport.ord, Airport.den, 1430.0),
+    (Airport.kef, Airport.lis, 2950.0),
+    (Airport.dxb, Airport.syd, 12_039.0),
+    (Airport.del, Airport.ktm, 815.0),
+    (Airport.hnd, Airport.hnl, 6202.0),
+  )
+  expect (from.km_to(to) - km).abs() < km / 100.0
+  expect from.km_to(from) < 0.001
+}
+
 test "a time that's skipped is an hour later, and one that's repeated is the first" {
   expect at(:jfk, "2027-03-14 02:30") == at(:jfk, "2027-03-14 03:30")
   expect at(:jfk, "2027-11-07 01:30").offset == -240

@@ -1,58 +1,66 @@
+import ./brute_force { World, id_of }
 import ./journeys { Flight }
 import ./samples { day }
 
-fn numbers(journeys: [Journey]) -> List<List<Int>> {
-  journeys.map(journey => journey.flights.map(it => it.number)).sorted()
+// An ordinary Friday, and a day at each of the year's six clock changes.
+const dates: List<Text> = [
+  "2027-01-15", "2027-03-13", "2027-03-28", "2027-04-04", "2027-10-03", "2027-10-31", "2027-11-06",
+]
+
+fn ids(journeys: [Journey]) -> List<Text> { journeys.map(it => id_of(it.flights)).sorted() }
+
+fn ids_ending_at(to: Airport, chains: [List<Flight>]) -> List<Text> {
+  chains.filter(it => it[it.size - 1].to == to).map(it => id_of(it)).sorted()
 }
 
-// The rules for a journey, written out again for a whole list of flights at once.
-fn is_sensible(flights: [Flight]) -> Bool {
-  var nights = 0
-  for i in 1..flights.size {
-    (first, next) = (flights[i - 1], flights[i])
-    wait = next.leaves.utc - first.lands.utc
-    if wait < next.from.minimum_connection or wait > 900 { return false }
+test "the outbound list has just what trying every chain of flights finds, on every route" {
+  set_time_limit(120s)
+  start = day(each(dates))
+  world = World(start, start)
+  for from in Airport.all {
+    chains = world.chains(from, start).filter(it => world.is_sensible(it))
+    for to in Airport.all.filter(it => it != from) {
+      expect ids(leaving_on(from, to, start)) == ids_ending_at(to, chains)
+    }
+  }
+}
 
-    var is_night = false
-    for minute in first.lands.utc..next.leaves.utc {
-      if 60 <= next.from.time_at(minute).minute_of_day() < 300 { is_night = true }
+test "so does the return list" {
+  set_time_limit(120s)
+  end = day(each(dates)) + 1
+
+  // Three of the longest flights, the longest waits and the widest change of zone take under 4
+  // days.
+  world = World(end - 5, end + 2)
+  for from in Airport.all {
+    var chains = List<List<Flight>>()
+    for start in end - 5..=end + 2 {
+      landing = world.chains(from, start).filter(it => it[it.size - 1].lands.day() == end)
+      chains.append(landing.filter(it => world.is_sensible(it)))
     }
 
-    if is_night { nights += 1 } else if wait > 360 { return false }
+    for to in Airport.all.filter(it => it != from) {
+      expect ids(landing_on(from, to, end)) == ids_ending_at(to, chains)
+    }
   }
-
-  visited = [flights[0].from] + flights.map(it => it.to)
-  direct = visited[0].km_to(visited[flights.size])
-  nights <= 1
-    and Set.of(visited).size == visited.size
-    and flights.sum(it => it.from.km_to(it.to)) <= direct * 1.3 + 2000.0
 }
 
-fn by_brute_force(from: Airport, to: Airport, start: Int) -> List<List<Int>> {
-  var later = List<Flight>(), found = List<List<Flight>>()
-  for date in start - 1..=start + 3 {
-    later.append(Airport.all.flat_map(airport => timetable.departures(airport, date)))
-  }
-
-  arriving = later.filter(it => it.to == to)
-  for first in timetable.departures(from, start) {
-    if first.to == to { found.push([first]) }
-    for second in later.filter(it => it.from == first.to) {
-      if second.to == to { found.push([first, second]) }
-      for third in arriving.filter(it => it.from == second.to) {
-        found.push([first, second, third])
+// The timetable repeats each week, and the clocks change on Sundays, in the same order each year.
+// So any day has the journeys of one that's in the days before a change, or in the week after it.
+test "the return list looks far enough back and ahead, on every kind of day" {
+  set_time_limit(180s)
+  change =
+    day(each("2027-03-14", "2027-03-28", "2027-04-04", "2027-10-03", "2027-10-31", "2027-11-07"))
+  from = each(Airport.all)
+  for start in change - 4..=change + 8 {
+    for to in Airport.all.filter(it => it != from) {
+      // Most journeys land within two days, and the test above compares thousands of those.
+      for journey in leaving_on(from, to, start) {
+        end = journey.lands().day()
+        if not (start <= end <= start + 2) { expect landing_on(from, to, end).has(journey) }
       }
     }
   }
-
-  found.filter(it => is_sensible(it)).map(flights => flights.map(it => it.number)).sorted()
-}
-
-test "the search finds just what trying every chain of flights finds" {
-  (from, to) =
-    each((Airport.bos, Airport.sfo), (Airport.syd, Airport.lis), (Airport.hnd, Airport.den))
-  start = day(each("2027-01-15", "2027-03-13", "2027-11-06"))
-  expect numbers(leaving_on(from, to, start)) == by_brute_force(from, to, start)
 }
 
 test "every airport can be reached from every other, within the days that landing_on looks at" {

@@ -1,3 +1,5 @@
+import ./airports { Airport }
+import ./brute_force { World, id_of }
 import ./samples { day }
 
 test "every journey is found again from its id" {
@@ -38,6 +40,18 @@ test "an id can't make a journey that the search wouldn't offer" {
     ("1210.20833-1220.20834", "goes to New York by way of Reykjavík"),
   )
   expect (why, find_journey(id)) == (why, none)
+}
+
+test "a chain of flights is found from its id just when it keeps the rules for a journey" {
+  set_time_limit(120s)
+  start = day("2027-03-13")
+  world = World(start, start)
+  for from in Airport.all {
+    for chain in world.chains(from, start) {
+      id = id_of(chain)
+      expect (id, find_journey(id) is not none) == (id, world.is_sensible(chain))
+    }
+  }
 }
 
 test "nonsense finds nothing" {
