@@ -12,11 +12,16 @@ pub fn Picks.on(self, side: Side) -> read Journey? {
 }
 
 pub fn Picks.set(edit self, side: Side, journey: Journey) {
+  claim @on(side) == journey and @on(side.other()) == old @on(side.other())
+  claim @first == if @on(side.other()) is none { side } else { old @first }
+
   if @on(side.other()) is none { @first = side }
   if side == :outbound { @outbound = journey } else { @inbound = journey }
 }
 
 pub fn Picks.clear(edit self, side: Side) {
+  claim @on(side) is none and @on(side.other()) == old @on(side.other()) and @first != side
+
   if side == :outbound { @outbound = none } else { @inbound = none }
   @first = side.other()
 }
@@ -31,6 +36,15 @@ pub type Board {
 }
   // A finished trip passes the filters.
   claim if @picks.trip() is some(trip) { @filters.allow(trip) }
+  // A pick that stands is one of the journeys, and is never a dead end.
+  claim every side: Side {
+    if @picks.on(side) is some(picked) { has_a_pair(@choices, @filters, side, picked) }
+  }
+
+spec fn has_a_pair(choices: Choices, filters: Filters, side: Side, journey: Journey) -> Bool {
+  choices.on(side).has(journey)
+    and any partner in choices.on(side.other()) { filters.allow(pair(side, journey, partner)) }
+}
 
 // A pick that no trip can be made with is set aside. If two picks only rule out each other, the
 // one that was made first stands.
@@ -38,6 +52,23 @@ pub fn Board.new(choices: Choices, filters: Filters, wanted: Picks) -> Board {
   claim result.choices == choices and result.filters == filters
   claim every side: Side {
     result.picks.on(side) is none or result.picks.on(side) == wanted.on(side)
+  }
+
+  // The first pick is kept if it still has a pair. So is the second, if that leaves the first
+  // alone.
+  spec second = wanted.first.other()
+  claim if wanted.on(wanted.first) is some(picked)
+      and has_a_pair(choices, filters, wanted.first, picked) {
+    result.picks.on(wanted.first) == picked and result.picks.first == wanted.first
+  }
+
+  claim every partner in choices.on(wanted.first) {
+    if wanted.on(second) is some(picked)
+        and choices.on(second).has(picked)
+        and result.is_open(wanted.first, partner)
+        and filters.allow(pair(second, picked, partner)) {
+      result.picks.on(second) == picked
+    }
   }
 
   var picks = Picks {}
@@ -113,6 +144,19 @@ pub fn Board.lowest_price(self) -> Int? {
 }
 
 // Whether a journey is still in the running, which it isn't once another has been picked.
-spec fn Board.is_open(self, side: Side, journey: Journey) -> Bool {
-  if @picks.on(side) is some(picked) { journey == picked } else { @choices.on(side).has(journey) }
+pub spec fn Board.is_open(self, side: Side, journey: Journey) -> Bool {
+  @choices.on(side).has(journey) and (@picks.on(side) is none or @picks.on(side) == journey)
+}
+
+// Whoever picks a trip that's on offer gets all of it, in whichever order she picked its legs.
+pub proof fn a_trip_on_offer_stays_whole(
+  choices: Choices,
+  filters: Filters,
+  trip: Trip,
+  first: Side,
+) {
+  require choices.outbound.has(trip.outbound) and choices.inbound.has(trip.inbound)
+
+  spec wanted = Picks { outbound: trip.outbound, inbound: trip.inbound, first }
+  claim if filters.allow(trip) { Board(choices, filters, wanted).picks == wanted }
 }

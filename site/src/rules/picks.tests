@@ -37,6 +37,13 @@ test "the second pick stands if the first is ruled out by itself" {
     == Picks { outbound: morning_out, first: :outbound }
 }
 
+test "a pick from another search is set aside, though it would pair with the other" {
+  choices = Choices { ..weekend, outbound: [evening_out] }
+  board = Board(choices, Filters {}, picked([(:outbound, morning_out), (:inbound, morning_back)]))
+  expect board.picks == Picks { inbound: morning_back }
+  expect board.lowest_price() == 530
+}
+
 test "picking a row is never a dead end, and its price can still be had" (
   clicks: List<(Side, u8)>,
   hours: u8,
