@@ -3,7 +3,7 @@ import ./filters { Filters, LegHours }
 import ./journeys { Journey }
 import ./offers { Choices, lowest_price }
 import ./picks { Board, Picks }
-import ./trips { Side }
+import ./trips { Side, Trip, pair }
 
 pub table Concession | label: Str {
   outbound_hours     | "Fly out at any time"
@@ -16,6 +16,11 @@ pub table Concession | label: Str {
 }
 
 pub fn Concession.apply(self, filters: Filters) -> Filters {
+  // A concession never costs her a trip.
+  claim every trip: Trip {
+    if filters.allow(trip) { result.allow(trip) }
+  }
+
   match self {
     :outbound_hours => Filters { ..filters, outbound: LegHours {} }
     :inbound_hours => Filters { ..filters, inbound: LegHours {} }
@@ -29,10 +34,26 @@ pub fn Concession.apply(self, filters: Filters) -> Filters {
 
 // The concessions that would each make a trip possible, with its lowest price, cheapest first.
 pub fn ways_out(choices: Choices, filters: Filters) -> List<(Concession, Int)> {
+  // Each price is the lowest of a real pair that passes the filters, once the concession is made.
+  claim every way in result { is_lowest_price(way.1, choices, way.0.apply(filters)) }
+
+  // No concession that would help is left out.
+  claim every concession: Concession {
+    if would_help(concession, choices, filters) { result.any(way => way.0 == concession) }
+  }
+
+  claim every way in result { way.0.apply(filters) != filters }
+  claim every i in 1..result.size { result[i - 1].1 <= result[i].1 }
+
   var ways = List<(Concession, Int)>()
-  for concession in Concession.all {
+  for at, concession in Concession.all {
+    invariant every way in ways { is_lowest_price(way.1, choices, way.0.apply(filters)) }
+    invariant every tried in Concession.all[..at] {
+      if would_help(tried, choices, filters) { ways.any(way => way.0 == tried) }
+    }
+
     looser = concession.apply(filters)
-    if looser != filters and Board(choices, looser, Picks {}).lowest_price() is some(price) {
+    if looser != filters and lowest_price_under(choices, looser) is some(price) {
       ways.push((concession, price))
     }
   }
@@ -40,16 +61,79 @@ pub fn ways_out(choices: Choices, filters: Filters) -> List<(Concession, Int)> {
   ways.sorted_by(way => way.1)
 }
 
+// The least that a trip can cost with nothing picked.
+pub fn lowest_price_under(choices: Choices, filters: Filters) -> Int? {
+  claim if result is some(price) {
+    is_lowest_price(price, choices, filters)
+  } else {
+    not has_a_trip(choices, filters)
+  }
+
+  Board(choices, filters, Picks {}).lowest_price()
+}
+
+spec fn is_lowest_price(price: Int, choices: Choices, filters: Filters) -> Bool {
+  is_real = any outbound in choices.outbound {
+    any inbound in choices.inbound {
+      trip = Trip { outbound, inbound }
+      filters.allow(trip) and trip.price() == price
+    }
+  }
+
+  none_is_lower = every outbound in choices.outbound {
+    every inbound in choices.inbound {
+      trip = Trip { outbound, inbound }
+      if filters.allow(trip) { price <= trip.price() }
+    }
+  }
+
+  is_real and none_is_lower
+}
+
+spec fn has_a_trip(choices: Choices, filters: Filters) -> Bool {
+  any outbound in choices.outbound {
+    any inbound in choices.inbound { filters.allow(Trip { outbound, inbound }) }
+  }
+}
+
+spec fn would_help(concession: Concession, choices: Choices, filters: Filters) -> Bool {
+  looser = concession.apply(filters)
+  looser != filters and has_a_trip(choices, looser)
+}
+
 // The lowest price in one side's list if it had these journeys, such as those of another day. It's
 // none if that would cost her the pick on the other side.
 pub fn lowest_price_among(journeys: [Journey], side: Side, board: Board, wanted: Picks) -> Int? {
-  choices = match side {
-    :outbound => Choices { ..board.choices, outbound: journeys }
-    :inbound => Choices { ..board.choices, inbound: journeys }
+  // The price is that of a real pair, which passes the filters and keeps the other side's pick.
+  claim if result is some(lowest) {
+    any journey in journeys {
+      any partner in board.choices.on(side.other()) {
+        trip = pair(side, journey, partner)
+        board.is_open(side.other(), partner)
+          and board.filters.allow(trip)
+          and trip.price() == lowest
+      }
+    }
   }
 
-  next = Board(choices, board.filters, wanted)
-  if board.picks.on(side.other()) is not none and next.picks.on(side.other()) is none {
+  // She'd be offered that price, and nothing for less. A pick that's set aside now may be back
+  // then.
+  spec then = Board(board.choices.with_journeys(side, journeys), board.filters, wanted)
+  spec loses_the_pick =
+    board.picks.on(side.other()) is some(picked) and then.picks.on(side.other()) != picked
+  claim if result is some(lowest) { then.list(side).any(offer => offer.price() == lowest) }
+  claim if loses_the_pick { result is none }
+  claim every journey in journeys {
+    every partner in board.choices.on(side.other()) {
+      trip = pair(side, journey, partner)
+      if not loses_the_pick and then.is_open(side.other(), partner) and board.filters.allow(trip) {
+        result is some(lowest) and lowest <= trip.price()
+      }
+    }
+  }
+
+  next = Board(board.choices.with_journeys(side, journeys), board.filters, wanted)
+  if board.picks.on(side.other()) is some(picked) and next.picks.on(side.other()) != picked {
     return none
   }
 

@@ -11,6 +11,15 @@ pub fn Choices.on(self, side: Side) -> read List<Journey> {
   if side == :outbound { @outbound } else { @inbound }
 }
 
+pub fn Choices.with_journeys(self, side: Side, journeys: [Journey]) -> Choices {
+  claim result.on(side) == journeys and result.on(side.other()) == @on(side.other())
+
+  match side {
+    :outbound => Choices { ..self, outbound: journeys }
+    :inbound => Choices { ..self, inbound: journeys }
+  }
+}
+
 pub fn best_trip_with(
   side: Side,
   journey: Journey,

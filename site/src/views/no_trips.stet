@@ -1,8 +1,7 @@
 import icons { Icon }
 import ../finder { filter_by }
-import ../rules/advice { ways_out }
+import ../rules/advice { lowest_price_under, ways_out }
 import ../rules/filters { Filters }
-import ../rules/picks { Board, Picks }
 import ../words
 
 // Stands in for both lists, since neither can be empty without the other.
@@ -12,7 +11,7 @@ pub view NoTrips() {
 
   <div class="no-trips">
     <Icon name={icons.route_off}/>
-    if Board(@choices, Filters {}, Picks {}).lowest_price() is none {
+    if lowest_price_under(@choices, Filters {}) is none {
       <h3>"There's no way there and back on these days"</h3>
       <p>"Try leaving earlier or coming home later."</p>
     } else if @ways.is_empty() {

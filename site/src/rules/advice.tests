@@ -1,0 +1,53 @@
+import ./filters { Hours }
+import ./samples { evening_out, morning_back, morning_out, overnight_out, weekend }
+
+test "each concession lifts the filter that it names" {
+  // The only trip stops overnight, mixes airlines, stays 25 hours and costs $440.
+  choices = Choices { outbound: [overnight_out], inbound: [morning_back] }
+  small_hours = Hours { latest: 60 }
+  (concession, strict) = each(
+    (
+      Concession.outbound_hours,
+      Filters { outbound: LegHours { leaves: small_hours, lands: small_hours } },
+    ),
+    (
+      Concession.inbound_hours,
+      Filters { inbound: LegHours { leaves: small_hours, lands: small_hours } },
+    ),
+    (Concession.stops, Filters { max_stops: 0 }),
+    (Concession.overnight, Filters { avoids_overnight: true }),
+    (Concession.airline, Filters { needs_one_airline: true }),
+    (Concession.stay, Filters { min_hours_there: 26 }),
+    (Concession.budget, Filters { budget: 439 }),
+  )
+  expect ways_out(choices, strict) == [(concession, 440)]
+  expect concession.apply(strict) == Filters {}
+}
+
+// The morning return costs $468 with the morning flight out, and $530 with the evening one.
+fn price_of_leaving(
+  on_that_day: [Journey],
+  now: [Journey],
+  filters: Filters,
+  wanted: Picks,
+) -> Int? {
+  board = Board(Choices { ..weekend, outbound: now }, filters, wanted)
+  lowest_price_among(on_that_day, :outbound, board, wanted)
+}
+
+const long_stay = Filters { min_hours_there: 37 }
+
+test "another day's price keeps the other pick, and is none if that has no pair then" {
+  wanted = Picks { inbound: morning_back }
+  expect price_of_leaving([evening_out], [morning_out], Filters {}, Picks {}) == 480
+  expect price_of_leaving([evening_out], [morning_out], Filters {}, wanted) == 530
+  expect price_of_leaving([evening_out], [morning_out], long_stay, wanted) is none
+}
+
+test "another day's price allows for a pick that the day would bring back" {
+  expect price_of_leaving([evening_out], [], Filters {}, Picks { inbound: morning_back }) == 530
+
+  // Here the first pick would come back and push out the return.
+  both = Picks { outbound: evening_out, inbound: morning_back, first: :outbound }
+  expect price_of_leaving(weekend.outbound, [morning_out], long_stay, both) is none
+}
