@@ -128,6 +128,15 @@ test "nearby days show their lowest prices, which keep the other pick" {
   expect tab.value("Leave on") == "2027-03-04" and prices(tab, "outbound")[0] == "$410"
 }
 
+test "a nearby day's price for the return keeps the outbound, and is what its list begins with" {
+  tab = open_tab("/")
+  choose(tab, "outbound", evening_nonstop)
+  promised = tab.texts(css("#inbound .days button:last-child b"))[0]
+  tab.click("Tue 9 Mar {promised}")
+  expect tab.value("Be home on") == "2027-03-09" and picked(tab) == [evening_nonstop]
+  expect prices(tab, "inbound")[0] == promised
+}
+
 test "pointing at a row marks the journey that gives it its price" {
   tab = open_tab("/")
   tab.hover(css("#outbound .times", text: evening_nonstop))

@@ -81,6 +81,13 @@ pub fn Filters.is_home_by_dinner(self) -> Bool { @inbound.lands.latest <= dinner
 pub fn Filters.with_home_by_dinner(self, is_wanted: Bool) -> Filters {
   claim result.is_home_by_dinner() == is_wanted
 
+  // With the switch on, no trip gets her home after 18:00. It changes no other filter.
+  claim every trip: Trip {
+    if is_wanted and result.allow(trip) { trip.inbound.lands().minute_of_day() <= 1080 }
+  }
+
+  claim result == Filters { ..self, inbound: LegHours { ..@inbound, lands: result.inbound.lands } }
+
   latest = if is_wanted { dinner_time } else { minutes_per_day }
   earliest = if @inbound.lands.earliest < latest { @inbound.lands.earliest } else { 0 }
   @with_hours(:inbound, LegHours { ..@inbound, lands: Hours { earliest, latest } })

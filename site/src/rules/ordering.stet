@@ -9,6 +9,15 @@ pub table Order | label: Str {
 
 pub fn Order.sort(self, side: Side, offers: [Trip]) -> List<Trip> {
   claim is_permutation(result, offers)
+  claim every i in 1..result.size {
+    (above, below) = (result[i - 1], result[i])
+    match self {
+      :cheapest => above.price() <= below.price()
+      :quickest => above.leg(side).minutes() <= below.leg(side).minutes()
+      :lands_first => above.leg(side).lands().utc <= below.leg(side).lands().utc
+      :leaves_last => above.leg(side).leaves().utc >= below.leg(side).leaves().utc
+    }
+  }
 
   offers.sorted_by(offer => (@rank(side, offer), offer.price(), offer.leg(side).minutes()))
 }

@@ -115,6 +115,17 @@ pub fn Board.list(self, side: Side) -> List<Trip> {
 }
 
 pub fn Board.best_partner(self, side: Side, journey: Journey) -> Journey? {
+  claim if result is some(best) {
+    @is_open(side.other(), best) and @filters.allow(pair(side, journey, best))
+  }
+
+  claim every partner in @choices.on(side.other()) {
+    rival = pair(side, journey, partner)
+    if @is_open(side.other(), partner) and @filters.allow(rival) {
+      result is some(best) and pair(side, journey, best).price() <= rival.price()
+    }
+  }
+
   trip = try best_trip_with(side, journey, partners(side, @choices, @picks), @filters)
   trip.leg(side.other())
 }

@@ -1,6 +1,9 @@
 import ./airports { Airport }
 import ./brute_force { World, id_of }
+import ./filters { Filters }
+import ./picks { Board, Picks }
 import ./samples { day }
+import ./trips { Side }
 
 test "every journey is found again from its id" {
   search = Search {
@@ -15,12 +18,27 @@ test "every journey is found again from its id" {
   for journey in journeys { expect find_journey(journey.id()) == journey }
 }
 
+test "a pin leads back to its search, even on the timetable's first and last days" {
+  (home, destination) = each((Airport.hnl, Airport.hnd), (Airport.hnd, Airport.hnl))
+  leave_day = each(first_day, last_day - 3)
+  search = Search { home, destination, leave_day, home_day: leave_day + 3 }
+  trips = Board(search.choices(), Filters {}, Picks {}).list(each(Side.all))
+  expect not trips.is_empty()
+  for trip in trips {
+    expect find_trip(trip.id()) == trip and Search.of_trip(trip) == search
+  }
+}
+
 test "an id can't make a trip that the timetable doesn't allow" {
   expect find_trip("121.20882_130.20884")?.price() == 591
 
   // The return leaves first, and then goes to another city.
   expect find_trip("121.20884_130.20882") is none
   expect find_trip("121.20882_110.20884") is none
+
+  // These leave a day before the timetable begins, and get home a day after it ends.
+  expect find_trip("121.{first_day - 1}_130.{first_day + 1}") is none
+  expect find_trip("121.{last_day - 1}_130.{last_day + 1}") is none
 
   // This would leave 11 minutes to change in New York.
   expect find_journey("150.20882-100.20882") is none

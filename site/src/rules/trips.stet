@@ -6,6 +6,8 @@ import ./journeys { Journey, connects }
 pub type Side = outbound | inbound
 
 pub fn Side.other(self) -> Side {
+  claim result != self
+
   if self == :outbound { :inbound } else { :outbound }
 }
 
