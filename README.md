@@ -34,33 +34,66 @@ send it to a friend.
   off, rounded down to a dollar.
 - A pick that the filters rule out is set aside. It comes back if they're loosened before you pick
   again. If two picks only rule out each other, the one you made first stands.
+- A nearby day shows the lowest price that its list would have, with any pick that it would bring
+  back. It shows none if it would cost you the pick on the other side.
+- When nothing fits, each suggestion lifts one filter, and is priced with nothing picked.
+- A saved pin or a link's pick that breaks these rules for journeys is passed over.
 - The timetable runs from 2020 to 2099, past days included, with today's daylight saving rules.
 
 ## What's proved
 
 These hold for any flights, filters and picks, short of numbers so large that they overflow. The
-claims are in site/src/rules.
+claims are in site/src/rules, and stop where the views take their answers.
 
-- **Every lowest price belongs to a real pair.** The price of each row, and the one in the bottom
-  bar, is that of a pair that passes the filters and keeps the other side's pick. No such pair among
-  the journeys that were found costs less, and no journey that has one is left out of its list.
-- A pair passes if it meets every filter, and only then. Its return can always be caught. Its price
-  follows the rule above, and is never negative or more than its fares.
-- **No journey has a connection shorter than that airport's minimum.** That's part of the `Journey`
-  type, so it covers journeys from saved pins and from links too.
+- **Every lowest price belongs to a real pair,** and no pair that it could stand for costs less.
+  Both are among the journeys that were found. Finding them all is only tested.
+  - A row's price, and the bottom bar's, is that of a pair that passes the filters and keeps the
+    other side's pick. No journey that has such a pair is left out of its list, and the partner
+    that's marked is one of its cheapest.
+  - So is a nearby day's, given that day's journeys, and that day's list would have it.
+  - A suggestion's is that of a pair that passes the filters as it would leave them. None that would
+    help is left out, and none takes a trip away. That each lifts the filter it names is only tested.
+- A pair passes if it meets every filter, and only then. Its return can always be caught, and with
+  the dinner switch on, lands by 18:00. Its price follows the rule above, and is never negative or
+  more than its fares.
+- A pick that stands is among the search's journeys, and has a pair. The first pick is kept whenever
+  that's so, and the second is too, unless it doesn't go with the first.
+- **No journey has a connection shorter than that airport's minimum,** or breaks the limits on
+  stops, waits and repeated airports. That's part of the `Journey` type, so it covers journeys from
+  saved pins and from links too. The limit on distance is only tested.
+- A search's journeys join its two cities. Those out leave on its first day, and those back land on
+  its last.
+- A wait is overnight if any minute of it is from 01:00 to 05:00, and only then, by the clock as it
+  stood on landing. That a clock change during the wait makes no difference is only tested.
+- A flight's two times have the offsets that its own two airports have at those instants. Working
+  out an airport's offset is only tested.
 - **Durations are exact to the minute,** given each time's offset from UTC. A duration is the
   difference of the two local dates and clocks, less that of the offsets. A journey's is the sum of
   its flights and waits, and the two journeys and the stay add up to the whole time away.
+- Sorting a list puts it in the order asked for, and loses no row.
+
+## What's checked as it runs
+
+- That a clock change hasn't moved a flight's departure to another day. It's checked for every
+  flight that's made, and the proof that a journey leaves on the search's day rests on that check.
+- That each flight joins two different airports and takes some time. The timetable is read as the
+  page is built, so a mistake there stops the build.
 
 ## What's only tested
 
-- The offsets themselves. They're compared with the tz database at every hour of 2027.
-- That the search finds every journey within the rules. It's compared with brute force on three
-  routes, including weekends when the clocks change.
-- Exactly which waits count as overnight, the waking hours, which pick is set aside, the order of
-  the lists, the prices on nearby days, and the suggestions when nothing fits.
-- All that the page draws, saves and writes in its address. Page tests read its figures back and
-  compare them with ones that were worked out separately.
+- The offsets themselves. They're compared with the tz database at every hour of 2027, and on every
+  day and at every clock change from 2020 to 2099. Every flight of 2027 leaves at its listed time.
+- That the search finds every journey within the rules, and none that flies too far. Both lists are
+  compared with brute force on all 182 routes, on an ordinary day and at each of the year's six clock
+  changes. How far the return list looks back and ahead is tested on all routes, on the 13 days
+  around each change, which between them have every kind of day that the weekly timetable has.
+- That a saved id gives a journey just when the search would offer it. It's compared with the same
+  brute force on one day's chains of flights from every airport.
+- Overnight waits and waking hours across clock changes, against the clocks read minute by minute.
+- Reading the timetable, each day's fares, and the distances.
+- That the page passes the right search, filters and picks to these rules, remembers a pick that's
+  set aside, and draws, saves and writes in its address what they answer. Page tests read its figures
+  back, and compare most of them with ones that were worked out separately.
 
 ## The code
 
