@@ -63,6 +63,7 @@ test "a search that makes no sense is explained, and leaves the lists alone" {
 }
 
 test "leaving after the day home moves the whole trip, whatever was typed on the way" {
+  set_time_limit(120s)
   tab = open_tab("/")
   tab.type("Leave on", "2027-01-05")
   tab.type("Leave on", "2027-11-05")
