@@ -101,6 +101,12 @@ test "a way out has the lowest price that it allows, even if dearer picks were s
   expect tab.texts(css(".no-trips button")) == ["Pay more, from $450"]
 }
 
+test "a way out says what the picks that it brings back will cost" {
+  tab = open_tab("/?picks=130.20884_121.20882")
+  tab.type("Most to pay, in $", "300")
+  expect tab.texts(css(".no-trips button")) == ["Pay more, from $371, or $591 with your picks"]
+}
+
 test "the page says whether it's the filters or the days that leave no trip" {
   tab = open_tab("/")
   tab.type("Least hours there", "70")
