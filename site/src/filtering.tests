@@ -107,6 +107,20 @@ test "a way out says what the picks that it brings back will cost" {
   expect tab.texts(css(".no-trips button")) == ["Pay more, from $371, or $591 with your picks"]
 }
 
+test "whatever was picked, a way out ends with the price that the bar then has" {
+  set_time_limit(120s)
+  picks = each("", "121.20882", "130.20884", "130.20884_121.20882", "120.20882_131.20883")
+  (field, too_strict) = each(("Most to pay, in $", "300"), ("Least hours there", "70"))
+  tab = open_tab("/?picks={picks}")
+  tab.click("Nonstop")
+  tab.type(field, too_strict)
+  promised = last_price(tab.texts(css(".no-trips button"))[0])
+  tab.click(css(".no-trips button"))
+  expect promised is not none and promised == last_price(tab.texts(css(".total"))[0])
+}
+
+fn last_price(text: Str) -> Int? { text.cut_last('$').1?.cut(' ').0.to_int() }
+
 test "the page says whether it's the filters or the days that leave no trip" {
   tab = open_tab("/")
   tab.type("Least hours there", "70")
