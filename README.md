@@ -36,7 +36,8 @@ send it to a friend.
   again. If two picks only rule out each other, the one you made first stands.
 - A nearby day shows the lowest price that its list would have, with any pick that it would bring
   back. It shows none if it would cost you the pick on the other side.
-- When nothing fits, each suggestion lifts one filter, and is priced with nothing picked.
+- When nothing fits, each suggestion lifts one filter, and is priced with nothing picked. If it would
+  bring back picks that cost more, it gives their price too.
 - A saved pin or a link's pick that breaks these rules for journeys is passed over.
 - The timetable runs from 2020 to 2099, past days included, with today's daylight saving rules.
 

@@ -98,7 +98,8 @@ test "a way out has the lowest price that it allows, even if dearer picks were s
   tab.click("Nonstop")
   choose(tab, "inbound", sunday_nonstop)
   tab.type("Most to pay, in $", "300")
-  expect tab.texts(css(".no-trips button")) == ["Pay more, from $450"]
+  expect tab.texts(css(".no-trips button"))
+    == ["Pay more, from $450, or from $586 with your return"]
 }
 
 test "a way out says what the picks that it brings back will cost" {

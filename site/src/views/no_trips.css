@@ -14,4 +14,4 @@
 .no-trips > :global(svg) { width: 2.5rem; height: 2.5rem; color: var(--primary-text); }
 h3 { font: 500 1.5rem var(--font-heading); }
 p { color: var(--muted-foreground); }
-button { border: 1px solid var(--input); background: var(--card); }
+button { height: auto; padding-block: 0.35rem; border: 1px solid var(--input); background: var(--card); white-space: normal; }

@@ -1,7 +1,8 @@
 import icons { Icon }
 import ../finder { filter_by }
-import ../rules/advice { lowest_price_under, ways_out }
+import ../rules/advice { Concession, lowest_price_under, ways_out }
 import ../rules/filters { Filters }
+import ../rules/picks { Board }
 import ../words
 
 // Stands in for both lists, since neither can be empty without the other.
@@ -22,10 +23,24 @@ pub view NoTrips() {
       <h3>"No round trip fits your filters"</h3>
       <p>"One change would be enough:"</p>
       for (concession, price) in @ways key concession {
-        <button on.click={filter_by(concession.apply(finder.filters))}>
-          "{concession.label}, from {words.dollars(price)}"
-        </button>
+        <WayOut concession={concession} lowest={price}/>
       }
     }
   </div>
+}
+
+// A looser filter can bring back picks that were set aside, and those may cost more.
+view WayOut(concession: Concession, lowest: Int) {
+  live then = Board(finder.board.choices, concession.apply(finder.filters), finder.wanted)
+
+  <button on.click={filter_by(@then.filters)}>
+    "{concession.label}, from {words.dollars(lowest)}"
+    if @then.lowest_price() is some(price) and price != lowest {
+      if @then.picks.trip() is none {
+        ", or from {words.dollars(price)} with your {words.leg(@then.picks.first)}"
+      } else {
+        ", or {words.dollars(price)} with your picks"
+      }
+    }
+  </button>
 }
