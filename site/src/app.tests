@@ -138,6 +138,21 @@ test "a nearby day's price for the return keeps the outbound, and is what its li
   expect prices(tab, "inbound")[0] == promised
 }
 
+test "a nearby day whose trips all need another return says so" {
+  tab = open_tab("/?picks=131.20883")
+  expect tab.texts(css("#outbound .days button"))[3..] == ["Sat 6 Mar drops pick", "Sun 7 Mar none"]
+  tab.click("Sat 6 Mar drops pick")
+  expect tab.texts(css(".total")) == ["Trips from $403"]
+  expect tab.has_text(css(".set-aside"), "Your Sat 22:40 return no longer fits.")
+}
+
+test "so does a nearby day on which her first pick would come back and push out the second" {
+  tab = open_tab("/?picks=121.20882_131.20883")
+  tab.type("Leave on", "2027-03-04")
+  tab.type("Least hours there", "26")
+  expect tab.texts(css("#outbound .days button"))[3..] == ["Fri 5 Mar drops pick", "Sat 6 Mar none"]
+}
+
 test "pointing at a row marks the journey that gives it its price" {
   tab = open_tab("/")
   tab.hover(css("#outbound .times", text: evening_nonstop))
