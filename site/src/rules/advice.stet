@@ -104,6 +104,10 @@ spec fn would_help(concession: Concession, choices: Choices, filters: Filters) -
 // The lowest price in one side's list if it had these journeys, such as those of another day. It's
 // none if that would cost her the pick on the other side.
 pub fn lowest_price_among(journeys: [Journey], side: Side, board: Board, wanted: Picks) -> Int? {
+  // She's told that a day has no trips only if it has none.
+  claim (result is none)
+    == not has_a_trip(board.choices.with_journeys(side, journeys), board.filters)
+
   // The price is that of a real pair, which passes the filters and keeps the other side's pick.
   claim if result is some(lowest) {
     any journey in journeys {
