@@ -35,7 +35,8 @@ send it to a friend.
 - A pick that the filters rule out is set aside. It comes back if they're loosened before you pick
   again. If two picks only rule out each other, the one you made first stands.
 - A nearby day shows the lowest price that its list would have, with any pick that it would bring
-  back. It shows none if it would cost you the pick on the other side.
+  back. It says "drops pick" instead if it would set aside your pick on the other side, and "none"
+  if no trip passes the filters then.
 - When nothing fits, each suggestion lifts one filter, and is priced with nothing picked. If it would
   bring back picks that cost more, it gives their price too.
 - A saved pin or a link's pick that breaks these rules for journeys is passed over.
@@ -51,7 +52,8 @@ claims are in site/src/rules, and stop where the views take their answers.
   - A row's price, and the bottom bar's, is that of a pair that passes the filters and keeps the
     other side's pick. No journey that has such a pair is left out of its list, and the partner
     that's marked is one of its cheapest.
-  - So is a nearby day's, given that day's journeys, and that day's list would have it.
+  - So is a nearby day's, given that day's journeys, and that day's list would have it. A day says
+    "none" just when it has no trips, and "drops pick" just when it has some and would do that.
   - A suggestion's is that of a pair that passes the filters as it would leave them. None that would
     help is left out, and none takes a trip away. That each lifts the filter it names is only tested.
 - A pair passes if it meets every filter, and only then. Its return can always be caught, and with

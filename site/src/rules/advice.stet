@@ -101,15 +101,22 @@ spec fn would_help(concession: Concession, choices: Choices, filters: Filters) -
   looser != filters and has_a_trip(choices, looser)
 }
 
-// The lowest price in one side's list if it had these journeys, such as those of another day. It's
-// none if that would cost her the pick on the other side.
-pub fn lowest_price_among(journeys: [Journey], side: Side, board: Board, wanted: Picks) -> Int? {
-  // She's told that a day has no trips only if it has none.
-  claim (result is none)
-    == not has_a_trip(board.choices.with_journeys(side, journeys), board.filters)
+pub type Outlook = no_trips | drops_the_pick | lowest(price: Int)
+
+// What one side's list would offer if it had these journeys, such as those of another day.
+pub fn outlook_with(journeys: [Journey], side: Side, board: Board, wanted: Picks) -> Outlook {
+  // A pick that's set aside now may be back then.
+  spec then = Board(board.choices.with_journeys(side, journeys), board.filters, wanted)
+  spec has_trips = has_a_trip(then.choices, board.filters)
+  spec loses_the_pick =
+    board.picks.on(side.other()) is some(picked) and then.picks.on(side.other()) != picked
+
+  // She's told that there are no trips only if that's so, and is warned before she loses a pick.
+  claim (result is :no_trips) == not has_trips
+  claim (result is :drops_the_pick) == (has_trips and loses_the_pick)
 
   // The price is that of a real pair, which passes the filters and keeps the other side's pick.
-  claim if result is some(lowest) {
+  claim if result is :lowest(lowest) {
     any journey in journeys {
       any partner in board.choices.on(side.other()) {
         trip = pair(side, journey, partner)
@@ -120,26 +127,22 @@ pub fn lowest_price_among(journeys: [Journey], side: Side, board: Board, wanted:
     }
   }
 
-  // She'd be offered that price, and nothing for less. A pick that's set aside now may be back
-  // then.
-  spec then = Board(board.choices.with_journeys(side, journeys), board.filters, wanted)
-  spec loses_the_pick =
-    board.picks.on(side.other()) is some(picked) and then.picks.on(side.other()) != picked
-  claim if result is some(lowest) { then.list(side).any(offer => offer.price() == lowest) }
-  claim if loses_the_pick { result is none }
+  // She'd be offered that price, and nothing for less.
+  claim if result is :lowest(lowest) { then.list(side).any(offer => offer.price() == lowest) }
   claim every journey in journeys {
     every partner in board.choices.on(side.other()) {
       trip = pair(side, journey, partner)
       if not loses_the_pick and then.is_open(side.other(), partner) and board.filters.allow(trip) {
-        result is some(lowest) and lowest <= trip.price()
+        result is :lowest(lowest) and lowest <= trip.price()
       }
     }
   }
 
   next = Board(board.choices.with_journeys(side, journeys), board.filters, wanted)
+  price = lowest_price(next.list(side)) else return :no_trips
   if board.picks.on(side.other()) is some(picked) and next.picks.on(side.other()) != picked {
-    return none
+    return :drops_the_pick
   }
 
-  lowest_price(next.list(side))
+  :lowest(price)
 }

@@ -111,6 +111,13 @@ pub fn Board.list(self, side: Side) -> List<Trip> {
     }
   }
 
+  // A pick never empties a list.
+  claim every outbound in @choices.outbound {
+    every inbound in @choices.inbound {
+      if @filters.allow(Trip { outbound, inbound }) { not result.is_empty() }
+    }
+  }
+
   offers(side, @choices.on(side), partners(side, @choices, @picks), @filters)
 }
 

@@ -8,6 +8,7 @@
 }
 
 small { display: block; font-size: 0.66rem; white-space: nowrap; color: var(--muted-foreground); }
+.drops { font-size: 0.66rem; font-style: italic; white-space: nowrap; }
 
 button {
   display: block;

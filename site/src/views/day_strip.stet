@@ -1,5 +1,5 @@
 import ../finder
-import ../rules/advice { lowest_price_among }
+import ../rules/advice { outlook_with }
 import ../rules/search { Search }
 import ../rules/trips { Side }
 import ../words
@@ -21,19 +21,20 @@ pub view DayStrip(side: Side) {
 view Day(side: Side, search: Search) {
   live is_possible = search.problem() is none
   live journeys = if @is_possible { search.journeys(side) } else { [] }
-  live price = lowest_price_among(@journeys, side, finder.board, finder.wanted)
+  live outlook = outlook_with(@journeys, side, finder.board, finder.wanted)
 
   <button
     class="plain"
     aria-pressed={search == finder.search}
     disabled={not @is_possible}
+    data-tip={if @outlook is :drops_the_pick { "It has trips, but would set your {words.leg(side.other())} aside" }}
     on.click={finder.look_for(search)}
   >
     <small>"{words.date(search.day(side))} "</small>
-    if @price is some(price) {
-      <b>{words.dollars(price)}</b>
-    } else {
-      <span class="muted">"none"</span>
+    match @outlook {
+      :lowest(price) => <b>{words.dollars(price)}</b>
+      :drops_the_pick => <span class="muted drops">"drops pick"</span>
+      :no_trips => <span class="muted">"none"</span>
     }
   </button>
 }
