@@ -15,6 +15,16 @@ test "the address holds the search, the filters and the picks, for a reload or a
   expect tally(friend, "outbound") == tally(tab, "outbound")
 }
 
+test "a pick that was set aside still comes back after a reload" {
+  tab = open_tab("/?picks=131.20883")
+  tab.type("Most to pay, in $", "400")
+  expect tab.has_text(css(".set-aside"), "It comes back")
+  wait(1s)
+  tab.reload()
+  tab.click("Clear filters")
+  expect tab.texts(css(".slot b")) == [red_eye]
+}
+
 test "a damaged address opens the usual first search" {
   tab = open_tab("/?trip=bos.mars&filters=1.2&picks=121.x")
   expect tally(tab, "outbound") == (60, 32_528)
