@@ -25,6 +25,39 @@ test "a pick that was set aside still comes back after a reload" {
   expect tab.texts(css(".slot b")) == [red_eye]
 }
 
+type Step = low_budget | long_stay | early_start | leave_on_thursday | swap_cities
+type Steps = List<Step> where 1 <= it.size <= 4
+
+test "after any steps, the address opens a page that shows and remembers the same picks" (
+  is_return_first: Bool,
+  steps: Steps,
+) {
+  set_time_limit(120s)
+  picks = if is_return_first { "131.20883_121.20882" } else { "121.20882_131.20883" }
+  tab = open_tab("/?picks={picks}&filters=0-1440.0-1440.0-1440.0-1440.0.n.n.24.any")
+  for step in steps {
+    match step {
+      :low_budget => tab.type("Most to pay, in $", "1")
+      :long_stay => tab.type("Least hours there", "26")
+      :early_start => tab.type("Leave BOS, latest", "720")
+      :leave_on_thursday => tab.type("Leave on", "2027-03-04")
+      :swap_cities => tab.click("Swap the cities")
+    }
+  }
+
+  wait(1s)
+  reopened = open_tab(tab.address())
+  state = css(".slot, .set-aside, .days, .total, .reading")
+  expect reopened.texts(state) == tab.texts(state)
+
+  for page in [tab, reopened] {
+    page.type("Leave on", "2027-03-05")
+    page.click("Clear filters")
+  }
+
+  expect reopened.texts(state) == tab.texts(state)
+}
+
 test "a damaged address opens the usual first search" {
   tab = open_tab("/?trip=bos.mars&filters=1.2&picks=121.x")
   expect tally(tab, "outbound") == (60, 32_528)
