@@ -20,8 +20,8 @@ tried in Chromium.
    become exact. Click a pick again to drop it. Point at a row to see which partner gives its price.
 4. Pin the pairs you like, and compare their hours at the destination.
 
-Pins are kept in the browser. The address holds the search, the filters and the picks, so you can
-send it to a friend.
+Pins are kept in the browser. A third of a second after a change, the address has the search, the
+filters and the picks for its two cities, even those set aside. So you can reload, or send it on.
 
 ## Its rules
 

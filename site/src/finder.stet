@@ -21,7 +21,7 @@ pub live board = Board(@choices, @filters, @wanted)
 pub live lowest_price = @board.lowest_price()
 
 live address: Href = {
-  (trip, picks) = (link.write_search(@search), link.write_picks(@board.picks))
+  (trip, picks) = (link.write_search(@search), link.write_picks(@wanted, @search))
   "?trip={trip}&picks={picks}&filters={link.write_filters(@filters)}"
 }
 

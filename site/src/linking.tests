@@ -1,3 +1,4 @@
+import random
 import test_tabs { css, open_blank_tab, open_tab, wait }
 import ./driving { choose, picked, red_eye, tally }
 
@@ -26,14 +27,16 @@ test "a pick that was set aside still comes back after a reload" {
 }
 
 type Step = low_budget | long_stay | early_start | leave_on_thursday | swap_cities
-type Steps = List<Step> where 1 <= it.size <= 4
 
-test "after any steps, the address opens a page that shows and remembers the same picks" (
-  is_return_first: Bool,
-  steps: Steps,
-) {
+test "after any steps, the address opens a page that shows and remembers the same picks" {
   set_time_limit(120s)
-  picks = if is_return_first { "131.20883_121.20882" } else { "121.20882_131.20883" }
+
+  // A run takes seconds, so there are just ten. Each kind of step comes first in two of them.
+  run = each(0..10)
+  var rng = random.new(run)
+  steps = [Step.all[run / 2]] + List.filled_by(rng.below(4), _ => Step.all[rng.below(5)])
+
+  picks = if run % 2 == 0 { "131.20883_121.20882" } else { "121.20882_131.20883" }
   tab = open_tab("/?picks={picks}&filters=0-1440.0-1440.0-1440.0-1440.0.n.n.24.any")
   for step in steps {
     match step {

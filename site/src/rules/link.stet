@@ -63,9 +63,18 @@ fn read_hours(text: Str) -> Hours? {
   if 0 <= earliest <= latest <= minutes_per_day { Hours { earliest, latest } } else { none }
 }
 
-// The picks are listed in the order that they were made.
-pub fn write_picks(picks: Picks) -> Text {
-  [picks.first, picks.first.other()].filter_map(side => picks.on(side)?.id()).join("_")
+// The picks are listed in the order that they were made. One that's left over from other cities is
+// left out, since it could be read back on the wrong side.
+pub fn write_picks(picks: Picks, search: Search) -> Text {
+  var ids = List<Text>()
+  for side in [picks.first, picks.first.other()] {
+    journey = picks.on(side) else continue
+    if journey.from() == search.from(side) and journey.to() == search.to(side) {
+      ids.push(journey.id())
+    }
+  }
+
+  ids.join("_")
 }
 
 pub fn read_picks(text: Str, home: Airport) -> Picks {

@@ -19,9 +19,22 @@ test "filters read back as they were written" (
   expect read_filters(write_filters(filters)) == filters
 }
 
+const to_san_francisco = Search {
+  home: :bos,
+  destination: :sfo,
+  leave_day: 20_882,
+  home_day: 20_884,
+}
+
 test "picks keep their order" {
   text = each("121.20882_130.20884", "130.20884_121.20882", "121.20882", "130.20884", "")
-  expect write_picks(read_picks(text, :bos)) == text
+  expect write_picks(read_picks(text, :bos), to_san_francisco) == text
+}
+
+test "picks for other cities aren't written" {
+  (home, destination) = each((Airport.sfo, Airport.bos), (Airport.bos, Airport.jfk))
+  search = Search { ..to_san_francisco, home, destination }
+  expect write_picks(read_picks("121.20882_130.20884", :bos), search) == ""
 }
 
 test "what the page couldn't have written isn't read" {
