@@ -36,6 +36,14 @@ test "unpinning can be undone, and that never pins a trip twice" {
   expect pinned(tab) == [red_eye_pin, sunday_pin]
 }
 
+test "unpinning a second trip leaves the first one's Undo" {
+  tab = open_tab("/")
+  tab.store(:local, "pins", `{"ids": ["121.20882_131.20883", "121.20882_130.20884"]}`)
+  tab.click("Unpin the $591 trip")
+  tab.click("Unpin the $455 trip")
+  expect tab.count("Undo") == 2
+}
+
 test "a pin from another search says so, and leads back to it" {
   tab = open_with_two_pins()
   tab.type("Destination", "jfk")
