@@ -1,3 +1,4 @@
+import random
 import test_tabs { BrowserTab, css, in_row, open_tab }
 import ./driving { choose, evening_nonstop, picked, red_eye, sunday_nonstop }
 
@@ -42,6 +43,40 @@ test "unpinning a second trip leaves the first one's Undo" {
   tab.click("Unpin the $591 trip")
   tab.click("Unpin the $455 trip")
   expect tab.count("Undo") == 2
+}
+
+test "in any order of unpinning and undoing, every trip can be got back" {
+  set_time_limit(120s)
+  var rng = random.new(each(0..6))
+  tab = open_tab("/")
+  tab.click("Nonstop")
+  tab.store(
+    :local,
+    "pins",
+    `{"ids": ["121.20882_131.20883", "121.20882_130.20884", "120.20882_130.20884"]}`,
+  )
+  all = pinned(tab).sorted()
+
+  var gone = 0
+  for _ in 0..8 {
+    if gone == 0 or (gone < 3 and rng.below(3) > 0) {
+      tab.press_in(css(".pin:nth-child({1 + rng.below(3 - gone)}) button.icon"), "enter")
+      gone += 1
+    } else {
+      undo_the_latest(tab)
+      gone -= 1
+    }
+
+    expect pinned(tab).size == 3 - gone
+  }
+
+  for _ in 0..gone { undo_the_latest(tab) }
+  expect pinned(tab).sorted() == all
+}
+
+fn undo_the_latest(tab: BrowserTab) {
+  tab.press("f8")
+  tab.press("enter")
 }
 
 test "a pin from another search says so, and leads back to it" {
