@@ -18,7 +18,8 @@ tried in Chromium.
    asking for 24 hours there, and one switch gets you home by dinner.
 3. Pick from either list. The other narrows to what goes with your pick, and its "from" prices
    become exact. Click a pick again to drop it. Point at a row to see which partner gives its price.
-4. Pin the pairs you like, and compare their hours at the destination.
+4. Pin the pairs you like, and compare their hours at the destination. Each pin that you remove
+   by its × has an Undo for ten seconds.
 
 Pins are kept in the browser. A third of a second after a change, the address has the search, the
 filters and the picks for its two cities, even those set aside. So you can reload, or send it on.

@@ -4,6 +4,7 @@ import storage
 import widgets/toasts
 import ./rules/saved { find_trip }
 import ./rules/trips { Trip }
+import ./words
 
 data Pins { ids: List<Text> = [] }
 Pins is Json
@@ -29,8 +30,9 @@ pub fn unpin(trip: Trip) {
 }
 
 pub action unpin_with_undo(trip: Trip) {
-  restart if running
+  overlap if running
 
   unpin(trip)
-  if await toasts.show_with_button("Trip unpinned", "Undo") { pin(trip) }
+  notice = "Unpinned the {words.dollars(trip.price())} trip"
+  if await toasts.show_with_button(notice, "Undo") { pin(trip) }
 }
