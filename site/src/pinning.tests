@@ -95,6 +95,15 @@ test "a pin that the filters rule out says so, and showing it clears them" {
   expect picked(tab) == [evening_nonstop, sunday_nonstop] and tab.value("Most to pay, in $") == ""
 }
 
+test "showing a pin that's over the budget leaves her home by dinner" {
+  tab = open_tab("/")
+  tab.store(:local, "pins", `{"ids": ["121.20882_130.20884"]}`)
+  tab.click(css(".dinner input"))
+  tab.type("Most to pay, in $", "500")
+  tab.click(css(".pin .show"))
+  expect tab.value("Most to pay, in $") == "" and tab.is_checked(css(".dinner input"))
+}
+
 test "two tabs share their pins, and neither undoes the other's change" {
   (first, second) = (open_with_two_pins(), open_tab("/"))
   first.click("Unpin the $591 trip")
