@@ -27,7 +27,11 @@ view Day(side: Side, search: Search) {
     class="plain"
     aria-pressed={search == finder.search}
     disabled={not @is_possible}
-    data-tip={if @outlook is :drops_the_pick { "It has trips, but would set your {words.leg(side.other())} aside" }}
+    data-tip={
+      if @outlook is :drops_the_pick {
+        "It has trips, but would set your {words.leg(side.other())} aside"
+      }
+    }
     on.click={finder.look_for(search)}
   >
     <small>"{words.date(search.day(side))} "</small>
