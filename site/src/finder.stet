@@ -61,7 +61,7 @@ pub fn show(trip: Trip) {
   @search = Search.of_trip(trip)
   @wanted = Picks { outbound: trip.outbound, inbound: trip.inbound }
   if not @filters.allow(trip) {
-    @filters = Filters {}
+    @filters = @filters.lifted_for(trip)
     toasts.show("Your filters ruled that trip out, so they've been cleared.")
   }
 }

@@ -92,3 +92,29 @@ pub fn Filters.with_home_by_dinner(self, is_wanted: Bool) -> Filters {
   earliest = if @inbound.lands.earliest < latest { @inbound.lands.earliest } else { 0 }
   @with_hours(:inbound, LegHours { ..@inbound, lands: Hours { earliest, latest } })
 }
+
+pub fn Filters.lifted_for(self, trip: Trip) -> Filters {
+  // The trip gets through. A filter that it breaks is lifted, and every other stays as she set it.
+  claim if trip.can_be_flown() { result.allow(trip) }
+  claim every which: Filter {
+    if trip.can_be_flown() {
+      result.only(which) == if @only(which).allow(trip) { @only(which) } else { Filters {} }
+    }
+  }
+
+  if @allow(trip) { self } else { Filters {} }
+}
+
+type Filter = leaves(Side) | lands(Side) | stops | overnight | airline | stay | budget
+
+spec fn Filters.only(self, which: Filter) -> Filters {
+  match which {
+    :leaves(side) => Filters {}.with_hours(side, LegHours { leaves: @hours(side).leaves })
+    :lands(side) => Filters {}.with_hours(side, LegHours { lands: @hours(side).lands })
+    :stops => Filters { max_stops: @max_stops }
+    :overnight => Filters { avoids_overnight: @avoids_overnight }
+    :airline => Filters { needs_one_airline: @needs_one_airline }
+    :stay => Filters { min_hours_there: @min_hours_there }
+    :budget => Filters { budget: @budget }
+  }
+}
