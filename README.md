@@ -40,6 +40,7 @@ filters and the picks for its two cities, even those set aside. So you can reloa
   if no trip passes the filters then.
 - When nothing fits, each suggestion lifts one filter, and is priced with nothing picked. If it would
   bring back picks that cost more, it gives their price too.
+- Clicking a pin replaces your search and picks with its own, and lifts the filters that it breaks.
 - A saved pin or a link's pick that breaks these rules for journeys is passed over.
 - The timetable runs from 2020 to 2099, past days included, with today's daylight saving rules.
 
@@ -60,6 +61,7 @@ claims are in site/src/rules, and stop where the views take their answers.
 - A pair passes if it meets every filter, and only then. Its return can always be caught, and with
   the dinner switch on, lands by 18:00. Its price follows the rule above, and is never negative or
   more than its fares.
+- Making room for a pinned trip lets it through, and lifts just the filters that it breaks.
 - A pick that stands is among the search's journeys, and has a pair. The first pick is kept whenever
   that's so, and the second is too, unless it doesn't go with the first.
 - **No journey has a connection shorter than that airport's minimum,** or breaks the limits on

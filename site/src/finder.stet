@@ -62,6 +62,6 @@ pub fn show(trip: Trip) {
   @wanted = Picks { outbound: trip.outbound, inbound: trip.inbound }
   if not @filters.allow(trip) {
     @filters = @filters.lifted_for(trip)
-    toasts.show("Your filters ruled that trip out, so they've been cleared.")
+    toasts.show("The filters that ruled that trip out have been lifted.")
   }
 }

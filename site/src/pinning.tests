@@ -87,7 +87,7 @@ test "a pin from another search says so, and leads back to it" {
   expect tab.value("Destination") == "sfo" and picked(tab) == [evening_nonstop, red_eye]
 }
 
-test "a pin that the filters rule out says so, and showing it clears them" {
+test "a pin that the filters rule out says so, and showing it makes room for it" {
   tab = open_with_two_pins()
   tab.type("Most to pay, in $", "500")
   expect pinned(tab) == [red_eye_pin, "34h 34m there · $591 Outside your filters"]

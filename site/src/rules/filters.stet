@@ -102,7 +102,25 @@ pub fn Filters.lifted_for(self, trip: Trip) -> Filters {
     }
   }
 
-  if @allow(trip) { self } else { Filters {} }
+  var kept = self
+  kept.outbound.lift_for(trip.outbound)
+  kept.inbound.lift_for(trip.inbound)
+
+  stops = max(trip.outbound.stops(), trip.inbound.stops())
+  if @max_stops is some(most) and stops > most { kept.max_stops = none }
+  if trip.outbound.has_overnight_wait() or trip.inbound.has_overnight_wait() {
+    kept.avoids_overnight = false
+  }
+
+  if trip.sole_airline() is none { kept.needs_one_airline = false }
+  if trip.minutes_there() < @min_hours_there * hour { kept.min_hours_there = 0 }
+  if @budget is some(most) and trip.price() > most { kept.budget = none }
+  kept
+}
+
+fn LegHours.lift_for(edit self, journey: Journey) {
+  if not @leaves.has(journey.leaves()) { @leaves = Hours {} }
+  if not @lands.has(journey.lands()) { @lands = Hours {} }
 }
 
 type Filter = leaves(Side) | lands(Side) | stops | overnight | airline | stay | budget
