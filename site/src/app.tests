@@ -161,6 +161,14 @@ test "pointing at a row marks the journey that gives it its price" {
   expect tab.count(css(".partner")) == 0
 }
 
+test "no partner stays marked for a row that went from under the pointer" {
+  tab = open_tab("/")
+  tab.hover(css("#outbound .times", text: "Fri 18:20 → Sat 08:16"))
+  tab.press_in("Nonstop", "enter")
+  tab.click("Any")
+  expect tab.count(css(".partner")) == 0
+}
+
 test "a field keeps what's entered when it passes from a good value to a bad one" {
   tab = open_tab("/")
   tab.type("Destination", "ord")
