@@ -169,6 +169,27 @@ test "no partner stays marked for a row that went from under the pointer" {
   expect tab.count(css(".partner")) == 0
 }
 
+test "however a row that's pointed at goes, its partner isn't marked when it's back" {
+  set_time_limit(120s)
+  list = each("outbound", "inbound")
+  (field, too_strict) = each(
+    ("Most to pay, in $", "1"),
+    ("Least hours there", "70"),
+    ("Leave on", "2027-03-07"),
+    ("Be home on", "2027-03-05"),
+  )
+  tab = open_tab("/")
+  tab.click("Nonstop")
+  before = tab.value(field)
+  tab.hover(css("#{list} li:last-child"))
+  expect tab.count(css(".partner")) == 1
+
+  tab.type(field, too_strict)
+  tab.hover(css("h1"))
+  tab.type(field, before)
+  expect tab.count(css(".leg li")) == 4 and tab.count(css(".partner")) == 0
+}
+
 test "a field keeps what's entered when it passes from a good value to a bad one" {
   tab = open_tab("/")
   tab.type("Destination", "ord")
