@@ -17,6 +17,14 @@ live partner = if @pointed_at is some((side, journey)) {
   none
 }
 
+// A row that's removed isn't told that the pointer has left it.
+task forget_a_row_that_has_gone {
+  restart on finder.board
+
+  (side, journey) = @pointed_at else return
+  if not finder.board.list(side).any(offer => offer.leg(side) == journey) { @pointed_at = none }
+}
+
 // One journey, and the lowest price of a round trip with it. `offer` is the trip that has that
 // price.
 pub view JourneyRow(side: Side, offer: Trip, axis: Axis, on.choose) {
