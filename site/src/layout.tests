@@ -49,3 +49,13 @@ test "the ribbon gives the stay and its nights their share of the trip" {
     tab.bounding_boxes(css(".ribbon .sky, .ribbon .night")).map(it => (it.width / minute).round())
   expect minutes == [34.0 * 60.0 + 34.0, 540.0, 540.0]
 }
+
+test "in a narrow window, Tab doesn't take the focus behind the bottom bar" {
+  tab = open_tab("/")
+  tab.resize(700, 800)
+  tab.focus(css("#outbound li:first-child button"))
+  for _ in 0..5 {
+    tab.press("tab")
+    expect not tab.bounding_box(css(":focus .headline")).overlaps(tab.bounding_box(css(".dock")))
+  }
+}
