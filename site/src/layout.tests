@@ -59,3 +59,18 @@ test "in a narrow window, Tab doesn't take the focus behind the bottom bar" {
     expect not tab.bounding_box(css(":focus .headline")).overlaps(tab.bounding_box(css(".dock")))
   }
 }
+
+test "in every layout, nothing hides the times and price of the row that has the focus" {
+  set_time_limit(120s)
+  (width, height) = each((1280, 800), (900, 700), (700, 800), (640, 400), (390, 800))
+  tab = open_tab("/?picks=130.20884_121.20882")
+  tab.click("Pin trip")
+  tab.resize(width, height)
+  tab.focus(css("#outbound li:first-child button"))
+  for step in 0..28 {
+    tab.press(if step < 14 { "tab" } else { "shift+tab" })
+    row = tab.bounding_box(css(":focus .headline"))
+    covers = tab.bounding_boxes(css(".dock, .toolbar, .rulers, .picked:not(:focus-within)"))
+    expect 0.0 <= row.y < F64(height) and not covers.any(it => it.overlaps(row))
+  }
+}
