@@ -52,5 +52,7 @@ aside { flex: none; width: 15.5rem; margin: -0.25rem; padding: 0.25rem; overflow
   .toolbar { position: sticky; top: 0; z-index: 5; height: var(--toolbar-height); background: var(--paper); }
   .lists { grid-template-columns: minmax(0, 1fr); }
   .front-outbound :global(#inbound), .front-inbound :global(#outbound) { display: none; }
+  /* This keeps whatever has the focus clear of the toolbar, the rulers and the dock. */
+  .lists :global(:is(button, select)) { scroll-margin-block: 6.25rem 10rem; }
   .dock { position: sticky; bottom: 0; z-index: 5; background: var(--paper); }
 }
