@@ -198,6 +198,13 @@ test "a field keeps what's entered when it passes from a good value to a bad one
   expect tab.has_text(role(:alert), "Choose two different cities.")
 }
 
+test "choosing her home as the destination leaves the lists on the city before" {
+  tab = open_tab("/")
+  tab.type("Destination", "ord")
+  tab.type("Destination", "bos")
+  expect tab.texts(css("#outbound h2 small")) == ["Boston to Chicago"]
+}
+
 test "the tips on a timeline name its flights and its waits" {
   tab = open_tab("/?picks=812.20882-820.20883")
   expect tab.attribute(css(".picked .flight:last-child"), "data-tip")
