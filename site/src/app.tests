@@ -1,5 +1,7 @@
+import random
 import test_tabs { css, open_tab, role }
 import ./driving { choose, evening_nonstop, picked, prices, sunday_nonstop, tally, times }
+import ./rules/airports { Airport }
 
 with test_tabs
 
@@ -203,6 +205,35 @@ test "choosing her home as the destination leaves the lists on the city before" 
   tab.type("Destination", "ord")
   tab.type("Destination", "bos")
   expect tab.texts(css("#outbound h2 small")) == ["Boston to Chicago"]
+}
+
+test "after any run of choosing cities, the lists have the last pair that made sense" {
+  set_time_limit(120s)
+  var rng = random.new(each(0..3))
+  var home = Airport.bos, destination = Airport.sfo, listed = "Boston to San Francisco"
+  tab = open_tab("/")
+  tab.click("Nonstop")
+  for _ in 0..15 {
+    city = [Airport.bos, Airport.sfo, Airport.ord][rng.below(3)]
+    match rng.below(5) {
+      0 | 1 => {
+        tab.type("Home", city.name)
+        home = city
+      }
+      2 | 3 => {
+        tab.type("Destination", city.name)
+        destination = city
+      }
+      else => {
+        tab.click("Swap the cities")
+        (home, destination) = (destination, home)
+      }
+    }
+
+    if home != destination { listed = "{home.city} to {destination.city}" }
+    expect tab.texts(css("#outbound h2 small")) == [listed]
+    expect tab.count(css(".problem")) == if home == destination { 1 } else { 0 }
+  }
 }
 
 test "the tips on a timeline name its flights and its waits" {
