@@ -52,19 +52,24 @@ pub view SearchForm() {
     apply()
   }
 
-  fn swap_cities() {
+  // Unlike a date, a city is never half typed, so each choice is an edit of its own.
+  fn apply_cities() {
     begin_edit()
-    (@home, @destination) = (@destination, @home)
     apply()
   }
 
+  fn swap_cities() {
+    (@home, @destination) = (@destination, @home)
+    apply_cities()
+  }
+
   <div class="search" role="search" on.focusin={begin_edit()}>
-    <label>"Home" <select value={edit @home} on.change={apply()}><Cities/></select></label>
+    <label>"Home" <select value={edit @home} on.change={apply_cities()}><Cities/></select></label>
     <button class="icon swap" aria-label="Swap the cities" on.click={swap_cities()}>
       <Icon name={icons.arrow_left_right}/>
     </button>
     <label>
-      "Destination" <select value={edit @destination} on.change={apply()}><Cities/></select>
+      "Destination" <select value={edit @destination} on.change={apply_cities()}><Cities/></select>
     </label>
     <label>
       "Leave on"
