@@ -74,3 +74,9 @@ test "in every layout, nothing hides the times and price of the row that has the
     expect 0.0 <= row.y < F64(height) and not covers.any(it => it.overlaps(row))
   }
 }
+
+test "on a small phone, the nearby days' dates don't run into each other" {
+  tab = open_tab("/?trip=den.ktm.2027-03-12.2027-03-20")
+  tab.resize(320, 640)
+  expect not tab.overflows_horizontally(css("#outbound .days button"))
+}
