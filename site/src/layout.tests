@@ -80,3 +80,14 @@ test "on a small phone, the nearby days' dates don't run into each other" {
   tab.resize(320, 640)
   expect not tab.overflows_horizontally(css("#outbound .days button"))
 }
+
+test "at the narrow end of every layout, the days, the rows and the bar hold their words" {
+  set_time_limit(120s)
+  tab = open_tab(each("/?trip=bos.syd.2027-03-22.2027-03-29", "/?picks=131.20883_121.20882"))
+  for width in [320, 360, 390, 832, 1120] {
+    tab.resize(width, 800)
+    for part in ["html", ".days button", ".headline", ".notes", ".trip-bar", ".slot"] {
+      expect (width, part, tab.overflows_horizontally(css(part))) == (width, part, false)
+    }
+  }
+}
