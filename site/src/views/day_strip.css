@@ -7,8 +7,8 @@
   line-height: 1.2;
 }
 
-small { display: block; font-size: 0.66rem; white-space: nowrap; color: var(--muted-foreground); }
-.drops { font-size: 0.66rem; font-style: italic; white-space: nowrap; }
+small { display: block; font-size: 0.66rem; color: var(--muted-foreground); }
+.drops { font-size: 0.66rem; font-style: italic; }
 
 button {
   display: block;
@@ -16,6 +16,7 @@ button {
   border: 1px solid transparent;
   border-radius: 0.5rem;
   text-align: center;
+  white-space: normal;
   cursor: pointer;
 }
 
