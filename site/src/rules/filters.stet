@@ -81,11 +81,18 @@ pub fn Filters.is_home_by_dinner(self) -> Bool { @inbound.lands.latest <= dinner
 pub fn Filters.with_home_by_dinner(self, is_wanted: Bool) -> Filters {
   claim result.is_home_by_dinner() == is_wanted
 
-  // With the switch on, no trip gets her home after 18:00. It changes no other filter.
+  // With the switch on, no trip gets her home after 18:00.
   claim every trip: Trip {
     if is_wanted and result.allow(trip) { trip.inbound.lands().minute_of_day() <= 1080 }
   }
 
+  // Nor does the switch cost her a trip, unless that would miss dinner.
+  claim every trip: Trip {
+    misses_dinner = is_wanted and trip.inbound.lands().minute_of_day() > 1080
+    if @allow(trip) and not misses_dinner { result.allow(trip) }
+  }
+
+  // It changes no other filter.
   claim result == Filters { ..self, inbound: LegHours { ..@inbound, lands: result.inbound.lands } }
 
   latest = if is_wanted { dinner_time } else { minutes_per_day }
