@@ -63,7 +63,7 @@ fn Service.flight_on(self, day: Int) -> Flight {
   // A flight takes the timetable's minutes, even on a night when either airport's clocks change.
   claim result.lands.utc - result.leaves.utc == @minutes
   claim (result.airline, result.number, result.from, result.to) == (@airline, @number, @from, @to)
-  claim result.leaves.is_on(day)
+  claim result.leaves.is_on(day) and result.fare == @fare_on(day)
 
   leaves = @from.time_on(day, @leaves_at)
 

@@ -43,7 +43,9 @@ pub fn Trip.can_be_flown(self) -> Bool {
 // The airline that flies every flight in both directions, if there is one.
 pub fn Trip.sole_airline(self) -> Airline? {
   claim every airline: Airline {
-    (result == airline) == (@outbound.is_all_on(airline) and @inbound.is_all_on(airline))
+    flies_out = every flight in @outbound.flights { flight.airline == airline }
+    flies_back = every flight in @inbound.flights { flight.airline == airline }
+    (result == airline) == (flies_out and flies_back)
   }
 
   first = @outbound.flights[0].airline
