@@ -144,5 +144,12 @@ pub fn outlook_with(journeys: [Journey], side: Side, board: Board, wanted: Picks
     return :drops_the_pick
   }
 
+  prove every offer in next.list(side) {
+    (journey, partner) = (offer.leg(side), offer.leg(side.other()))
+    offer == pair(side, journey, partner)
+      and journeys.has(journey)
+      and board.is_open(side.other(), partner)
+  }
+
   :lowest(price)
 }
