@@ -10,6 +10,21 @@ tried in Chromium.
     stet test           # runs the tests, most page tests in Chromium
     stet release        # writes the site to site/dist
 
+## Open questions for the owner
+
+SPEC.md doesn't settle these. Each says what the page does today.
+
+- Should "Home by Sunday dinner" also list returns that land on Saturday? They're under Saturday in
+  the nearby days, where the switch then means Saturday's dinner.
+- Should a range of hours be tied to a day? It holds on any day, so "Land at SFO by 12:00" lets
+  through a Friday journey that lands on Saturday morning. Nor can a range cross midnight.
+- Should a pick that's set aside outlast a new pick on the other side? It's forgotten, so that it
+  can't come back and push the new one out.
+- Should pins show their year, or go once they're past? They do neither, so pins from two years can
+  have the same dates.
+- Should she be told of a saved pin that the timetable no longer has? It stays in storage, unseen. A
+  pin holds only flight numbers and days, so editing timetable.txt can hide it or change its times.
+
 ## Using it
 
 1. Choose two cities, the day you leave and the day you want to **be home**. A Saturday red-eye that
@@ -42,6 +57,8 @@ filters and the picks for its two cities, even those set aside. So you can reloa
   bring back picks that cost more, it gives their price too.
 - Clicking a pin replaces your search and picks with its own, and lifts the filters that it breaks.
 - A saved pin or a link's pick that breaks these rules for journeys is passed over.
+- While the form makes no sense, the lists keep the search from before that city was chosen, or from
+  before that date's field got the focus.
 - The timetable runs from 2020 to 2099, past days included, with today's daylight saving rules.
 
 ## What's proved
@@ -59,11 +76,11 @@ claims are in site/src/rules, and stop where the views take their answers.
   - A suggestion's is that of a pair that passes the filters as it would leave them. None that would
     help is left out, and none takes a trip away. That each lifts the filter it names is only tested.
 - A pair passes if it meets every filter, and only then. Its return can always be caught, and with
-  the dinner switch on, lands by 18:00. Its price follows the rule above, and is never negative or
-  more than its fares.
+  the dinner switch on, lands by 18:00. Turning that switch on takes away no other pair. A pair's
+  price follows the rule above, and is never negative or more than its fares.
 - Making room for a pinned trip lets it through, and lifts just the filters that it breaks.
 - A pick that stands is among the search's journeys, and has a pair. The first pick is kept whenever
-  that's so, and the second is too, unless it doesn't go with the first.
+  that's so, and the second is too, unless it doesn't go with the first. No pick empties a list.
 - **No journey has a connection shorter than that airport's minimum,** or breaks the limits on
   stops, waits and repeated airports. That's part of the `Journey` type, so it covers journeys from
   saved pins and from links too. The limit on distance is only tested.
@@ -100,6 +117,7 @@ claims are in site/src/rules, and stop where the views take their answers.
 - That the page passes the right search, filters and picks to these rules, remembers a pick that's
   set aside, and draws, saves and writes in its address what they answer. Page tests read its figures
   back, and compare most of them with ones that were worked out separately.
+- That the row with the focus is in sight, and that words fit their boxes, at five sizes of window.
 
 ## The code
 
