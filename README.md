@@ -72,11 +72,12 @@ claims are in site/src/rules, and stop where the views take their answers.
     other side's pick. No journey that has such a pair is left out of its list, and the partner
     that's marked is one of its cheapest.
   - So is a nearby day's, given that day's journeys, and that day's list would have it. A day says
-    "none" just when it has no trips, and "drops pick" just when it has some and would do that.
+    "none" just when it has no trips, and "drops pick" just when it has some but would set the
+    other side's pick aside.
   - A suggestion's is that of a pair that passes the filters as it would leave them. None that would
     help is left out, and none takes a trip away. That each lifts the filter it names is only tested.
 - A pair passes if it meets every filter, and only then. Its return can always be caught, and with
-  the dinner switch on, lands by 18:00. Turning that switch on takes away no other pair. A pair's
+  the dinner switch on, lands by 18:00. That switch never takes away a pair that does. A pair's
   price follows the rule above, and is never negative or more than its fares.
 - Making room for a pinned trip lets it through, and lifts just the filters that it breaks.
 - A pick that stands is among the search's journeys, and has a pair. The first pick is kept whenever
