@@ -10,21 +10,6 @@ tried in Chromium.
     stet test           # runs the tests, most page tests in Chromium
     stet release        # writes the site to site/dist
 
-## Open questions for the owner
-
-SPEC.md doesn't settle these. Each says what the page does today.
-
-- Should "Home by Sunday dinner" also list returns that land on Saturday? They're under Saturday in
-  the nearby days, where the switch then means Saturday's dinner.
-- Should a range of hours be tied to a day? It holds on any day, so "Land at SFO by 12:00" lets
-  through a Friday journey that lands on Saturday morning. Nor can a range cross midnight.
-- Should a pick that's set aside outlast a new pick on the other side? It's forgotten, so that it
-  can't come back and push the new one out.
-- Should pins show their year, or go once they're past? They do neither, so pins from two years can
-  have the same dates.
-- Should she be told of a saved pin that the timetable no longer has? It stays in storage, unseen. A
-  pin holds only flight numbers and days, so editing timetable.txt can hide it or change its times.
-
 ## Using it
 
 1. Choose two cities, the day you leave and the day you want to **be home**. A Saturday red-eye that
@@ -48,15 +33,24 @@ filters and the picks for its two cities, even those set aside. So you can reloa
 - Turning round at the destination needs that airport's minimum too.
 - A pair costs the sum of its fares. If one airline flies every flight both ways, its discount comes
   off, rounded down to a dollar.
+- "Home by Sunday dinner" lists only returns that land on Sunday. Those that land on Saturday are
+  under Saturday in the nearby days, where the switch then means Saturday's dinner.
+- A range of hours holds on any day, so "Land at SFO by 12:00" lets through a Friday journey that
+  lands on Saturday morning. A range can't cross midnight.
 - A pick that the filters rule out is set aside. It comes back if they're loosened before you pick
-  again. If two picks only rule out each other, the one you made first stands.
+  again. A new pick on either side forgets it, so that it can't come back and push the new one out.
+  If two picks only rule out each other, the one you made first stands.
 - A nearby day shows the lowest price that its list would have, with any pick that it would bring
   back. It says "drops pick" instead if it would set aside your pick on the other side, and "none"
   if no trip passes the filters then.
 - When nothing fits, each suggestion lifts one filter, and is priced with nothing picked. If it would
   bring back picks that cost more, it gives their price too.
 - Clicking a pin replaces your search and picks with its own, and lifts the filters that it breaks.
-- A saved pin or a link's pick that breaks these rules for journeys is passed over.
+- Pins don't show their year, and stay once they're past, so pins from two years can have the same
+  dates.
+- A saved pin or a link's pick that breaks these rules for journeys is passed over. So is a pin that
+  the timetable no longer has, which stays in storage, unseen. A pin holds only flight numbers and
+  days, so editing timetable.txt can hide it or change its times.
 - While the form makes no sense, the lists keep the search from before that city was chosen, or from
   before that date's field got the focus.
 - The timetable runs from 2020 to 2099, past days included, with today's daylight saving rules.
