@@ -40,6 +40,7 @@ filters and the picks for its two cities, even those set aside. So you can reloa
 - A pick that the filters rule out is set aside. It comes back if they're loosened before you pick
   again. A new pick on either side forgets it, so that it can't come back and push the new one out.
   If two picks only rule out each other, the one you made first stands.
+- A row shows the time there, in all hours, with the partner that gives its price.
 - A nearby day shows the lowest price that its list would have, with any pick that it would bring
   back. It says "drops pick" instead if it would set aside your pick on the other side, and "none"
   if no trip passes the filters then.
@@ -54,6 +55,25 @@ filters and the picks for its two cities, even those set aside. So you can reloa
 - While the form makes no sense, the lists keep the search from before that city was chosen, or from
   before that date's field got the focus.
 - The timetable runs from 2020 to 2099, past days included, with today's daylight saving rules.
+
+### What more money buys
+
+- It weighs every pair that passes the filters. One pair beats another if it costs no more, gives no
+  less time there, and is better in one of the two. The steps are the unbeaten pairs, cheapest first.
+- Of pairs that are equal in both, the step is the one with the least traveling, then the one that's
+  home soonest, and then always the same one.
+- Each step after the first says what it adds to the one before. Its dollars per extra hour are
+  rounded up.
+- "All hours" or "Waking hours" (07:00 to 22:00) decides the steps, and every time there that's shown
+  among them. The filter on time there, the lists, the bar and the pins still count all hours.
+- "Keep my return", or outbound, weighs only pairs that have your first standing pick. It's ticked
+  each time the steps open, and unticking it changes no pick.
+- The two day boxes add the day before you leave and the day after you're home, in every combination,
+  if the timetable has those days. They change neither the lists nor the bar.
+- With both legs picked, the dearest step that costs no more than your trip is marked if it beats it.
+- "Choose" moves the search to the step's dates and picks both journeys, and changes no filter. The
+  side of your first standing pick stays first. With none, the return is first.
+- "Pin" changes no search or pick. A pinned step says "Pinned", and is unpinned where any pin is.
 
 ## What's proved
 
