@@ -1,6 +1,9 @@
 import random
 import test_tabs { css, open_tab, role }
-import ./driving { choose, evening_nonstop, picked, prices, sunday_nonstop, tally, times }
+import ./driving {
+  choose, early_lark, evening_nonstop, january, picked, prices, sunday_lark, sunday_nonstop, tally,
+  times,
+}
 import ./rules/airports { Airport }
 
 with test_tabs
@@ -13,6 +16,16 @@ test "each row has its lowest price, and names the partner that gives it" {
   expect tab.texts(css("#outbound .headline"))[0] == "Fri 18:20 → Sat 08:16 16h 56m from $355"
   expect tab.texts(css("#outbound .route"))[0] == "Lark · DEN 9h 32m · overnight"
   expect tab.texts(css("#outbound .pairing"))[0] == "8% off with Sat 19:30 return"
+}
+
+test "each row has the time there with the partner that gives its price" {
+  tab = open_tab(january)
+  figures = css("#outbound li:nth-child(2) :is(.times, .price, .there)")
+  expect tab.texts(figures) == [early_lark, "from $389", "32h 04m there"]
+  expect tab.texts(css("#inbound .there"))[0] == "26h 34m there"
+
+  choose(tab, "inbound", sunday_lark)
+  expect tab.texts(figures) == [early_lark, "$431", "42h 19m there"]
 }
 
 test "either pick narrows the other list, and a second click takes it back" {

@@ -21,3 +21,11 @@ pub fn tally(tab: BrowserTab, list: Str) -> (Int, Int) {
 pub const evening_nonstop = "Fri 17:50 → Fri 21:31"
 pub const red_eye = "Sat 22:40 → Sun 07:18"
 pub const sunday_nonstop = "Sun 08:05 → Sun 16:43"
+
+// Boston to San Francisco from 15 to 17 January 2027, with 24 hours there and home by dinner. It's
+// written as links were before they had the steps' choices.
+pub const january =
+  "/?trip=bos.sfo.2027-01-15.2027-01-17&picks=&filters=0-1440.0-1440.0-1440.0-1080.any.n.n.24.any"
+
+pub const early_lark = "Fri 06:25 → Fri 11:26"
+pub const sunday_lark = "Sun 05:45 → Sun 16:12"

@@ -69,12 +69,14 @@ small { font-size: 0.75rem; font-weight: 400; color: var(--muted-foreground); }
 
 .notes {
   display: flex;
-  justify-content: space-between;
-  gap: 0.75rem;
+  flex-wrap: wrap;
+  gap: 0 0.75rem;
   font-size: 0.75rem;
   color: var(--muted-foreground);
 }
 
+.together { margin-inline-start: auto; text-align: end; }
+.there { margin-inline-end: 0.2rem; white-space: nowrap; font-weight: 600; color: var(--foreground); }
 .pairing { white-space: nowrap; }
 .overnight { white-space: nowrap; font-weight: 600; color: var(--night-ink); }
 .saving { font-weight: 700; color: var(--success); }
@@ -85,5 +87,4 @@ small { font-size: 0.75rem; font-weight: 400; color: var(--muted-foreground); }
   .headline { flex-wrap: wrap; gap: 0 0.4rem; }
   .times b, .price { font-size: 0.95rem; }
   .takes { font-size: 0.75rem; }
-  .notes { flex-wrap: wrap; row-gap: 0; }
 }

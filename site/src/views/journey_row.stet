@@ -66,15 +66,19 @@ pub view JourneyRow(side: Side, offer: Trip, axis: Axis, on.choose) {
           "{words.airlines(@journey)} · {words.stops(@journey)}"
           if @journey.has_overnight_wait() { <span class="overnight">" · overnight"</span> }
         </span>
-        <span class="pairing">
-          if offer.sole_airline() is some(airline) {
-            <span class="saving">"{airline.discount}% off "</span>
-          }
-          if @is_exact {
-            "with your {words.leg(side.other())}"
-          } else {
-            "with {words.day_and_time(offer.leg(side.other()).leaves())} {words.leg(side.other())}"
-          }
+        <span class="together">
+          <span class="there">"{words.duration(offer.minutes_there())} there"</span>
+          " "
+          <span class="pairing">
+            if offer.sole_airline() is some(airline) {
+              <span class="saving">"{airline.discount}% off "</span>
+            }
+            if @is_exact {
+              "with your {words.leg(side.other())}"
+            } else {
+              "with {words.day_and_time(offer.leg(side.other()).leaves())} {words.leg(side.other())}"
+            }
+          </span>
         </span>
       </span>
     </button>
