@@ -81,6 +81,17 @@ test "on a small phone, the nearby days' dates don't run into each other" {
   expect not tab.overflows_horizontally(css("#outbound .days button"))
 }
 
+test "on a small phone, the nearby days stand clear of the word before them" {
+  (leg, list) = each(("Outbound", "outbound"), ("Return", "inbound"))
+  tab = open_tab("/")
+  tab.resize(320, 640)
+  tab.click(role(:tab, leg))
+  word = tab.bounding_box(css("#{list} .days > small"))
+  first_day = tab.bounding_boxes(css("#{list} .days button"))[0]
+  expect not tab.overflows_horizontally(css("#{list} .days > small"))
+  expect first_day.x - (word.x + word.width) >= 6.0
+}
+
 test "at the narrow end of every layout, the days, the rows and the bar hold their words" {
   set_time_limit(120s)
   tab = open_tab(each("/?trip=bos.syd.2027-03-22.2027-03-29", "/?picks=131.20883_121.20882"))

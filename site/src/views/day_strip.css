@@ -22,3 +22,8 @@ button {
 
 button:hover:enabled { background: var(--secondary); }
 button[aria-pressed="true"]:enabled { border-color: var(--primary); background: var(--selected); }
+
+@media (width < 52rem) {
+  .days { grid-template-columns: auto repeat(5, minmax(0, 1fr)); }
+  .days > small { margin-inline-end: 0.5rem; }
+}
