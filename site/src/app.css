@@ -17,7 +17,19 @@ h1 em { color: #ffb787; }
 hgroup p { margin: 0; font-size: 0.8rem; color: #c3cdea; }
 
 main { display: flex; gap: 1rem; padding: 0.85rem 1.25rem; }
-aside { flex: none; width: 15.5rem; margin: -0.25rem; padding: 0.25rem; overflow-y: auto; scrollbar-width: thin; }
+
+.controls {
+  flex: none;
+  display: grid;
+  grid-template-columns: minmax(0, 1fr);
+  align-content: start;
+  gap: 0.85rem;
+  width: 15.5rem;
+  margin: -0.25rem;
+  padding: 0.25rem;
+  overflow-y: auto;
+  scrollbar-width: thin;
+}
 
 .lists {
   flex: 1;
@@ -34,10 +46,13 @@ aside { flex: none; width: 15.5rem; margin: -0.25rem; padding: 0.25rem; overflow
 .toolbar { display: none; align-items: center; justify-content: space-between; gap: 1rem; }
 .toolbar > button { border: 1px solid var(--input); background: var(--card); }
 
+/* The filters go behind a button, all but the dinner switch. */
 @media (width < 70rem) {
   aside { display: none; }
-  main { flex-direction: column; gap: 0.5rem; padding-top: 0.5rem; }
+  main { display: grid; grid-template: auto minmax(0, 1fr) / auto 1fr; gap: 0.5rem; padding-top: 0.5rem; }
+  .controls { display: flex; gap: 0.5rem; width: auto; overflow: visible; }
   .toolbar { display: flex; }
+  .lists { grid-column: 1 / -1; }
 }
 
 @media (width >= 52rem) {
@@ -48,7 +63,8 @@ aside { flex: none; width: 15.5rem; margin: -0.25rem; padding: 0.25rem; overflow
 @media (width < 52rem) {
   .app { grid-template-rows: auto 1fr auto; height: auto; min-height: 100dvh; }
   .masthead { padding-inline: 0.75rem; }
-  main { gap: 0; padding: 0 0.5rem 0.85rem; }
+  main { display: flex; flex-direction: column; gap: 0; padding: 0.5rem 0.5rem 0.85rem; }
+  .controls > :global(*) { flex: auto; }
   .toolbar { position: sticky; top: 0; z-index: 5; height: var(--toolbar-height); background: var(--paper); }
   .lists { grid-template-columns: minmax(0, 1fr); }
   .front-outbound :global(#inbound), .front-inbound :global(#outbound) { display: none; }

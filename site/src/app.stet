@@ -8,7 +8,7 @@ import ./finder
 import ./pins
 import ./rules/advice { Concession }
 import ./rules/trips { Side }
-import ./views/filter_panel { FilterPanel }
+import ./views/filter_panel { DinnerSwitch, FilterPanel }
 import ./views/journey_list { JourneyList }
 import ./views/no_trips { NoTrips }
 import ./views/pin_board { PinBoard }
@@ -28,7 +28,10 @@ view Page() {
       <SearchForm/>
     </header>
     <main id="results">
-      <aside aria-label="Filters"><FilterPanel/></aside>
+      <div class="controls">
+        <DinnerSwitch/>
+        <aside aria-label="Filters"><FilterPanel/></aside>
+      </div>
       <Lists/>
     </main>
     <footer class="dock">

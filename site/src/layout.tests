@@ -1,6 +1,6 @@
 // These need a real layout or real fields, so they run in Chromium.
 import test_tabs { css, open_tab, role }
-import ./driving { choose, evening_nonstop, prices, sunday_nonstop }
+import ./driving { choose, evening_nonstop, prices, sunday_nonstop, tally }
 
 with test_tabs
 
@@ -32,6 +32,15 @@ test "on a phone, she can start with the return and is taken on to the outbound"
   tab.click("Pin trip")
   expect tab.is_visible("34h 34m in San Francisco")
   expect not tab.overflows_horizontally(css("html"))
+}
+
+test "on a phone, the dinner switch is in sight without opening the filters" {
+  tab = open_tab("/")
+  tab.resize(320, 640)
+  dinner = tab.bounding_box(css(".dinner"))
+  expect dinner.y >= 0.0 and dinner.y + dinner.height <= tab.bounding_box(css(".dock")).y
+  tab.click("Home by Sunday dinner Land by 18:00")
+  expect tally(tab, "outbound") == (30, 15_357)
 }
 
 test "a date can be typed a key at a time" {

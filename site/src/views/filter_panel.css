@@ -20,6 +20,7 @@ h3 {
   border: 1px solid var(--border);
   border-radius: 0.75rem;
   background: var(--card);
+  font-size: 0.85rem;
   line-height: 1.25;
 }
 

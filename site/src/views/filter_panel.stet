@@ -7,23 +7,26 @@ import ../words
 
 const stop_choices: List<(Int?, Text)> = [(0, "Nonstop"), (1, "Up to 1"), (none, "Any")]
 
+pub view DinnerSwitch() {
+  <label class="dinner">
+    <span>
+      <b>"Home by {words.day_name(finder.search.home_day)} dinner"</b>
+      <small>" Land by {words.time_of_day(dinner_time)}"</small>
+    </span>
+    <input
+      type="checkbox"
+      role="switch"
+      checked={finder.filters.is_home_by_dinner()}
+      on.change={filter_by(finder.filters.with_home_by_dinner(checked))}
+    />
+  </label>
+}
+
 pub view FilterPanel() {
   live filters = finder.filters
   live hours_away = (finder.search.home_day - finder.search.leave_day + 1) * 24
 
   <div class="panel">
-    <label class="dinner">
-      <span>
-        <b>"Home by {words.day_name(finder.search.home_day)} dinner"</b>
-        <small>" Land by {words.time_of_day(dinner_time)}"</small>
-      </span>
-      <input
-        type="checkbox"
-        role="switch"
-        checked={@filters.is_home_by_dinner()}
-        on.change={filter_by(@filters.with_home_by_dinner(checked))}
-      />
-    </label>
     for side in Side.all { <LegFilters side={side}/> }
     <section>
       <h3>"Stops each way"</h3>
