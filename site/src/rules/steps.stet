@@ -1,0 +1,123 @@
+// What more money buys: the pairs that no other beats on both price and time there.
+import ./clock { hour }
+import ./filters { Filters }
+import ./offers { Choices }
+import ./trips { Trip }
+
+// Which of the hours at the destination count.
+pub table Counting | label: Str {
+  all_hours        | "All hours"
+  waking_hours     | "Waking hours"
+}
+
+// A trip, with the two figures that it's weighed by.
+pub data Step { trip: Trip, price: Int, minutes: Int }
+
+pub fn Step.new(trip: Trip, counting: Counting) -> Step {
+  claim result.trip == trip and result.price == trip.price()
+
+  minutes = match counting {
+    :all_hours => trip.minutes_there()
+    :waking_hours => trip.waking_minutes_there()
+  }
+
+  Step { trip, price: trip.price(), minutes }
+}
+
+pub fn Step.beats(self, other: Step) -> Bool {
+  claim result == (@equals_or_beats(other) and not other.equals_or_beats(self))
+
+  @price <= other.price
+    and @minutes >= other.minutes
+    and (@price < other.price or @minutes > other.minutes)
+}
+
+pub spec fn Step.equals_or_beats(self, other: Step) -> Bool {
+  @price <= other.price and @minutes >= other.minutes
+}
+
+// Whether there's no reason to show the other, once this is shown.
+fn Step.stands_for(self, other: Step) -> Bool {
+  if @price != other.price or @minutes != other.minutes { return @beats(other) }
+  (@trip.minutes_traveling(), @trip.inbound.lands().utc)
+    <= (other.trip.minutes_traveling(), other.trip.inbound.lands().utc)
+}
+
+// The unbeaten pairs, cheapest first. Of those that tie in every way, it has the first.
+pub fn unbeaten(choices: Choices, filters: Filters, counting: Counting) -> List<Step> {
+  // Every step is a real pair that passes the filters, and has that pair's own figures.
+  claim every step in result {
+    choices.outbound.has(step.trip.outbound)
+      and choices.inbound.has(step.trip.inbound)
+      and filters.allow(step.trip)
+      and step == Step(step.trip, counting)
+  }
+
+  claim every outbound in choices.outbound {
+    every inbound in choices.inbound {
+      trip = Trip { outbound, inbound }
+      if filters.allow(trip) { account_for(result, Step(trip, counting)) }
+    }
+  }
+
+  claim climb(result)
+
+  var steps = List<Step>()
+  for outbound in choices.outbound {
+    for inbound in choices.inbound {
+      step = Step(Trip { outbound: copy outbound, inbound }, counting)
+      if steps.any(it => it.stands_for(step)) or not filters.allow(step.trip) { continue }
+      steps.retain(it => not step.stands_for(it))
+      steps.push(step)
+    }
+  }
+
+  steps.sorted_by(step => step.price)
+}
+
+// The pair beats no step, and some step equals or beats it. A step that only equals it has less
+// traveling, or as much and is home no later.
+pub spec fn account_for(steps: [Step], pair: Step) -> Bool {
+  loses_every_tie = every step in steps {
+    if step.price == pair.price and step.minutes == pair.minutes {
+      saved = pair.trip.minutes_traveling() - step.trip.minutes_traveling()
+      saved > 0 or (saved == 0 and step.trip.inbound.lands().utc <= pair.trip.inbound.lands().utc)
+    }
+  }
+
+  not steps.any(step => pair.beats(step))
+    and steps.any(step => step.equals_or_beats(pair))
+    and loses_every_tie
+}
+
+// Each step costs more than those before it, and gives more time.
+pub spec fn climb(steps: [Step]) -> Bool {
+  every later in 0..steps.size {
+    every earlier in 0..later {
+      steps[earlier].price < steps[later].price and steps[earlier].minutes < steps[later].minutes
+    }
+  }
+}
+
+// What a step adds to a cheaper one.
+pub data Extra { dollars: Int, minutes: Int } where dollars > 0 and minutes > 0
+
+pub fn extra_at(steps: [Step], at: Int) -> Extra? {
+  require 0 <= at < steps.size
+  claim (result is none) == (at == 0)
+  claim if result is some(extra) {
+    steps[at - 1].price + extra.dollars == steps[at].price
+      and steps[at - 1].minutes + extra.minutes == steps[at].minutes
+  }
+
+  if at == 0 { return none }
+  (before, step) = (steps[at - 1], steps[at])
+  Extra { dollars: step.price - before.price, minutes: step.minutes - before.minutes }
+}
+
+pub fn Extra.dollars_an_hour(self) -> Int {
+  // It's the lowest whole rate that would pay for the extra time.
+  claim (result - 1) * @minutes < @dollars * 60 <= result * @minutes
+
+  (@dollars * hour).ceil_div(@minutes)
+}
