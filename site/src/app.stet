@@ -13,6 +13,7 @@ import ./views/journey_list { JourneyList }
 import ./views/no_trips { NoTrips }
 import ./views/pin_board { PinBoard }
 import ./views/search_form { SearchForm }
+import ./views/steps_dialog { StepsButton }
 import ./views/trip_bar { TripBar }
 import ./words
 
@@ -29,6 +30,7 @@ view Page() {
     </header>
     <main id="results">
       <div class="controls">
+        <StepsButton/>
         <DinnerSwitch/>
         <aside aria-label="Filters"><FilterPanel/></aside>
       </div>

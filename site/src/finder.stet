@@ -57,6 +57,12 @@ pub fn pick(side: Side, journey: Journey) {
 
 pub fn unpick(side: Side) { @wanted.clear(side) }
 
+// The picks are set before the search, since other dates could set her first pick aside.
+pub fn choose(trip: Trip) {
+  @wanted = @board.picks.replaced_by(trip)
+  @search = Search.of_trip(trip)
+}
+
 pub fn show(trip: Trip) {
   @search = Search.of_trip(trip)
   @wanted = Picks { outbound: trip.outbound, inbound: trip.inbound }

@@ -28,6 +28,12 @@ pub fn Picks.clear(edit self, side: Side) {
 
 pub fn Picks.trip(self) -> Trip? { Trip { outbound: try @outbound, inbound: try @inbound } }
 
+pub fn Picks.replaced_by(self, trip: Trip) -> Picks {
+  claim result.trip() == trip and result.first == @first
+
+  Picks { outbound: trip.outbound, inbound: trip.inbound, first: @first }
+}
+
 // The journeys, the filters, and those of the picks that stand under them.
 pub type Board {
   pub readonly choices: Choices,
@@ -40,6 +46,8 @@ pub type Board {
   claim every side: Side {
     if @picks.on(side) is some(picked) { has_a_pair(@choices, @filters, side, picked) }
   }
+  // The first side is that of a pick that stands. With none, it's the return.
+  claim if @picks.on(@picks.first) is none { @picks == Picks { first: :inbound } }
 
 spec fn has_a_pair(choices: Choices, filters: Filters, side: Side, journey: Journey) -> Bool {
   choices.on(side).has(journey)

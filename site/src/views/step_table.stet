@@ -1,0 +1,82 @@
+import fields
+import extra/data_table { Table, actions_column, column }
+import ../pins
+import ../rules/journeys { Journey }
+import ../rules/steps { Extra, Step, extra_at }
+import ../rules/trips { Trip }
+import ../words
+
+pub data Place { id: Text, at: Int }
+pub Place is fields.Fields
+
+pub view StepTable(steps: List<Step>, on.choose: Trip) {
+  // Each step is compared with the one above it, so no column sorts.
+  live columns = [
+    column("price", "Price", width: 90, has_data: false),
+    column("there", "Time there", width: 120, has_data: false),
+    column("adds", "Adds", width: 160, cell_class: "wrap", has_data: false),
+    column("outbound", "Outbound", cell_class: "wrap", has_data: false),
+    column("inbound", "Return", cell_class: "wrap", has_data: false),
+    column("traveling", "Traveling", width: 90, has_data: false),
+    actions_column("Choose or pin", width: 150),
+  ]
+  live rows = List.filled_by(steps.size, at => Place { id: steps[at].trip.id(), at })
+  live table = data_table.table(@rows, row => row.id, @columns, is_paged: false)
+
+  <Table table={@table} label="Steps, cheapest first" class="in-pane">
+    view cell(row, field) {
+      step = steps.get(row.at) else return
+      match field {
+        "price" => <b class="cost">{words.dollars(step.price)}</b>
+        "there" => <b class="time-there">{words.duration(step.minutes)}</b>
+        "adds" => <Adds extra={extra_at(steps, row.at)}/>
+        "outbound" => <Way journey={step.trip.outbound}/>
+        "inbound" => <Way journey={step.trip.inbound}/>
+        "traveling" => <span class="traveling">
+          {words.duration(step.trip.minutes_traveling())}
+        </span>
+        else => <Actions step={step} on.choose={on.choose(step.trip)}/>
+      }
+    }
+  </Table>
+}
+
+view Adds(extra: Extra?) {
+  <p class="adds">
+    if extra is some(more) {
+      "+{words.dollars(more.dollars)} for +{words.duration(more.minutes)} "
+      <small>"{words.dollars(more.dollars_an_hour())} an hour"</small>
+    } else {
+      <small>"The cheapest"</small>
+    }
+  </p>
+}
+
+view Way(journey: Journey) {
+  <p class="way">
+    "{words.times(journey)} "
+    <small>
+      "{words.airlines(journey)} · {words.stops(journey)}"
+      if journey.has_overnight_wait() { <span class="overnight">" · overnight"</span> }
+    </small>
+  </p>
+}
+
+view Actions(step: Step, on.choose) {
+  live name = "the {words.dollars(step.price)} trip"
+  live is_pinned = pins.trips.has(step.trip)
+  live pin_word = if @is_pinned { "Pinned" } else { "Pin" }
+
+  <div class="uses">
+    <button class="small" aria-label="Choose {@name}" on.click={on.choose()}>"Choose"</button>
+    // A button that's really disabled would lose the keyboard's focus.
+    <button
+      class="small"
+      aria-label="{@pin_word} {@name}"
+      aria-disabled={@is_pinned}
+      on.click={if not @is_pinned { pins.pin(step.trip) }}
+    >
+      {@pin_word}
+    </button>
+  </div>
+}

@@ -1,0 +1,13 @@
+.opener { height: auto; padding-block: 0.35rem; border: 1px solid var(--primary); border-radius: 0.75rem; background: var(--card); color: var(--primary-text); font-weight: 650; line-height: 1.25; white-space: normal; }
+.opener:hover { background: var(--selected); }
+
+/* Its top stays put, so that the choices don't move as the steps come and go. */
+.steps { width: 66rem; max-width: calc(100vw - 1rem); max-height: calc(100dvh - 2rem); margin-top: 1rem; }
+header { display: flex; align-items: center; justify-content: space-between; }
+.summary { color: var(--muted-foreground); }
+
+@media (width < 26rem) {
+  .opener { padding-inline: 0.4rem; font-size: 0.85rem; }
+  .opener :global(svg) { display: none; }
+  .steps { padding: 0.75rem; }
+}
