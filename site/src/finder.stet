@@ -8,9 +8,11 @@ import ./rules/link
 import ./rules/picks { Board, Picks }
 import ./rules/search { Search, next_weekend }
 import ./rules/trips { Side, Trip }
+import ./rules/weighing { Weighing }
 
 pub var search = link.read_search(linked("trip")) else next_weekend(today())
 pub var filters = link.read_filters(linked("filters")) else Filters { min_hours_there: 24 }
+pub var weighing = link.read_weighing(linked("steps")) else Weighing {}
 
 // This keeps a pick that the search or the filters have set aside, so that undoing that change
 // brings it back.
@@ -22,7 +24,8 @@ pub live lowest_price = @board.lowest_price()
 
 live address: Href = {
   (trip, picks) = (link.write_search(@search), link.write_picks(@wanted, @search))
-  "?trip={trip}&picks={picks}&filters={link.write_filters(@filters)}"
+  steps = link.write_weighing(@weighing)
+  "?trip={trip}&picks={picks}&filters={link.write_filters(@filters)}&steps={steps}"
 }
 
 // The address is left alone until something changes, so a bookmark always opens on next weekend.
@@ -47,6 +50,7 @@ fn today() -> Int {
 
 pub fn look_for(next: Search) { @search = next }
 pub fn filter_by(next: Filters) { @filters = next }
+pub fn weigh_by(next: Weighing) { @weighing = next }
 
 // A pick that was set aside is forgotten here, or it could come back and push out the new one.
 pub fn pick(side: Side, journey: Journey) {

@@ -1,9 +1,11 @@
-import test_tabs { BrowserTab, css, open_tab, role }
-import ./driving { choose, early_lark, january, picked, sunday_lark }
+import test_tabs { BrowserTab, css, open_tab, role, wait }
+import ./driving { choose, early_lark, january, picked, sunday_lark, tally }
 
 with test_tabs
 
 pub const opener = "What more money buys"
+const earlier = "Could leave a day earlier"
+const later = "Could be home a day later"
 
 fn steps(tab: BrowserTab) -> List<Text> {
   tab.texts(css(".cost, .time-there")).chunks(2).map(figures => figures.join(" "))
@@ -60,4 +62,118 @@ test "pinning a step changes no pick, and the step shows that it's pinned" {
 
   tab.click(opener)
   expect tab.count("Pinned the $431 trip") == 1 and tab.count("Pin the $427 trip") == 1
+}
+
+test "a link from before the steps opens as it did, counting all hours on its own days" {
+  tab = open_tab(january)
+  expect tab.is_checked(css(".dinner input")) and tab.value("Least hours there") == "24"
+  tab.click(opener)
+  expect tab.texts(css(".options [aria-pressed=true]")) == ["All hours"]
+  expect tab.texts(css(".options label")) == [earlier, later]
+  expect not tab.is_checked(earlier) and not tab.is_checked(later)
+  wait(1s)
+  expect tab.address() == january
+}
+
+test "waking hours decide the steps and outlast a reload, but pins and rows count all hours" {
+  set_time_limit(120s)
+  waking: List<Text> = [
+    "$385 17h 34m", "$389 23h 04m", "$431 25h 34m", "$527 26h 39m", "$564 26h 49m",
+  ]
+  tab = open_tab(january)
+  tab.click(opener)
+  tab.click("Waking hours")
+  expect steps(tab) == waking and tab.texts(css(".adds"))[2] == "+$42 for +2h 30m $17 an hour"
+
+  tab.click("Pin the $431 trip")
+  tab.click("Close")
+  expect tab.texts(css(".pin b")) == ["42h 19m there · $431"] and picked(tab).is_empty()
+  expect tab.texts(css("#outbound .there"))[0] == "26h 34m there"
+
+  wait(1s)
+  tab.reload()
+  tab.click(opener)
+  expect steps(tab) == waking
+}
+
+test "her return is kept each time the steps open, and unticking that changes no pick" {
+  tab = open_tab(january)
+  choose(tab, "inbound", sunday_lark)
+  for _ in 0..2 {
+    tab.click(opener)
+    expect steps(tab) == ["$427 36h 49m", "$431 42h 19m", "$604 42h 29m"]
+    expect tab.is_checked("Keep my return")
+    tab.click("Keep my return")
+    expect steps(tab) == january_steps
+    tab.click("Close")
+    expect picked(tab) == [sunday_lark]
+  }
+}
+
+test "a step on another date is marked, and choosing it moves the search but no filter" {
+  tab = open_tab(january)
+  tab.type("Most to pay, in $", "360")
+  tab.click(opener)
+  tab.click(earlier)
+  expect steps(tab) == ["$356 56h 04m"]
+  expect tab.texts(css(".way")) == [
+    "Other date: Thu 14 Jan Thu 06:25 → Thu 11:26 Lark · DEN 37m",
+    "Sat 19:30 → Sun 05:47 Lark · DEN 51m",
+  ]
+
+  tab.click("Choose the $356 trip")
+  expect tab.value("Leave on") == "2027-01-14" and tab.value("Be home on") == "2027-01-17"
+  expect picked(tab) == ["Thu 06:25 → Thu 11:26", "Sat 19:30 → Sun 05:47"]
+  expect tab.texts(css(".total")) == ["Round trip $356"]
+  expect tab.value("Most to pay, in $") == "360" and tab.is_checked(css(".dinner input"))
+}
+
+test "the day boxes outlast a reload, and neither they nor a pin change the lists or the bar" {
+  set_time_limit(120s)
+  tab = open_tab(january)
+  lists = (tally(tab, "outbound"), tally(tab, "inbound"))
+  tab.click(opener)
+  tab.click(earlier)
+  tab.click(later)
+  wide = steps(tab)
+  expect wide.size == 9
+  expect [wide[0], wide[3], wide[8]] == ["$353 32h 04m", "$357 90h 19m", "$475 92h 49m"]
+  expect tab.texts(css(".way"))[6..8] == [
+    "Other date: Thu 14 Jan Thu 06:25 → Thu 11:26 Lark · DEN 37m",
+    "Other date: Mon 18 Jan Mon 05:45 → Mon 16:12 Lark · DEN 1h 01m",
+  ]
+
+  tab.click("Pin the $357 trip")
+  tab.click("Close")
+  expect tab.texts(css(".total")) == ["Trips from $385"]
+  expect (tally(tab, "outbound"), tally(tab, "inbound")) == lists
+
+  wait(1s)
+  tab.reload()
+  choose(tab, "inbound", sunday_lark)
+  tab.click(opener)
+  expect tab.is_checked(earlier) and tab.is_checked(later)
+  expect steps(tab) == ["$398 66h 19m", "$519 66h 29m"]
+}
+
+test "her first side stays first, even if the step's dates leave that pick behind" {
+  tab = open_tab("{january}&steps=all_hours.y.y")
+  choose(tab, "outbound", early_lark)
+  choose(tab, "inbound", sunday_lark)
+  tab.click(opener)
+  tab.click("Keep my outbound")
+  tab.click("Choose the $357 trip")
+  tab.click(opener)
+  expect tab.is_checked("Keep my outbound")
+}
+
+test "a pick that's set aside isn't kept, and doesn't make its side first" {
+  tab = open_tab(january)
+  choose(tab, "outbound", "Fri 17:50 → Fri 21:31")
+  tab.type("Most to pay, in $", "430")
+  tab.click(opener)
+  expect tab.texts(css(".options label")) == [earlier, later] and steps(tab) == january_steps[..3]
+  tab.click("Choose the $389 trip")
+  tab.click(opener)
+  expect tab.is_checked("Keep my return")
 }

@@ -52,9 +52,12 @@ pub fn times(journey: Journey) -> Text {
   "{day_and_time(journey.leaves())} → {day_and_time(journey.lands())}"
 }
 
+pub fn dates(trip: Trip) -> Text {
+  "{date(trip.outbound.leaves().day())} to {date(trip.inbound.lands().day())}"
+}
+
 pub fn route_and_dates(trip: Trip) -> Text {
-  dates = "{date(trip.outbound.leaves().day())} to {date(trip.inbound.lands().day())}"
-  "{trip.outbound.from().code()}–{trip.outbound.to().code()}, {dates}"
+  "{trip.outbound.from().code()}–{trip.outbound.to().code()}, {dates(trip)}"
 }
 
 pub fn dollars(amount: Int) -> Text { "${amount.with_commas()}" }

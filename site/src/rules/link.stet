@@ -1,4 +1,5 @@
-// Writes the search, the filters and the picks for the page's address, and reads them back.
+// Writes the search, the filters, the picks and the weighing of the steps for the page's address,
+// and reads them back.
 import time
 import ./airports { Airport }
 import ./clock { minutes_per_day }
@@ -6,6 +7,8 @@ import ./filters { Filters, Hours, LegHours }
 import ./picks { Picks }
 import ./saved { find_journey }
 import ./search { Search, first_day, last_day }
+import ./steps { Counting }
+import ./weighing { Weighing }
 
 pub fn write_search(search: Search) -> Text {
   dates = [search.leave_day, search.home_day].map(day => "{time.Date.from_day_number(day)}")
@@ -85,4 +88,19 @@ pub fn read_picks(text: Str, home: Airport) -> Picks {
   }
 
   picks
+}
+
+pub fn write_weighing(weighing: Weighing) -> Text {
+  earlier = if weighing.could_leave_earlier { "y" } else { "n" }
+  later = if weighing.could_be_home_later { "y" } else { "n" }
+  "{weighing.counting.name}.{earlier}.{later}"
+}
+
+pub fn read_weighing(text: Str) -> Weighing? {
+  [counting, earlier, later] = text.split('.').list() else return none
+  Weighing {
+    counting: try Counting.from_name(counting),
+    could_leave_earlier: earlier == "y",
+    could_be_home_later: later == "y",
+  }
 }

@@ -19,6 +19,10 @@ test "filters read back as they were written" (
   expect read_filters(write_filters(filters)) == filters
 }
 
+test "a weighing reads back as it was written" (weighing: Weighing) {
+  expect read_weighing(write_weighing(weighing)) == weighing
+}
+
 const to_san_francisco = Search {
   home: :bos,
   destination: :sfo,
@@ -42,4 +46,5 @@ test "what the page couldn't have written isn't read" {
   expect read_search("bos.sfo.2027-03-07.2027-03-05") is none
   expect read_filters("900-60.0-1440.0-1440.0-1440.any.n.n.0.any") is none
   expect read_filters("0-1440.0-1440.0-1440.0-1440.any.n.n.9223372036854775807.any") is none
+  expect read_weighing("") is none and read_weighing("happy_hours.y.y") is none
 }

@@ -28,6 +28,14 @@ pub fn Picks.clear(edit self, side: Side) {
 
 pub fn Picks.trip(self) -> Trip? { Trip { outbound: try @outbound, inbound: try @inbound } }
 
+pub fn Picks.first_alone(self) -> Picks {
+  claim result.on(@first) == @on(@first) and result.on(@first.other()) is none
+
+  var alone = self
+  alone.clear(@first.other())
+  alone
+}
+
 pub fn Picks.replaced_by(self, trip: Trip) -> Picks {
   claim result.trip() == trip and result.first == @first
 

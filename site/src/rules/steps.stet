@@ -5,9 +5,9 @@ import ./offers { Choices }
 import ./trips { Trip }
 
 // Which of the hours at the destination count.
-pub table Counting | label: Str {
-  all_hours        | "All hours"
-  waking_hours     | "Waking hours"
+pub table Counting | label: Str | heading: Str {
+  all_hours        | "All hours" | "Time there"
+  waking_hours     | "Waking hours" | "Waking time there"
 }
 
 // A trip, with the two figures that it's weighed by.

@@ -1,5 +1,6 @@
 b { font-size: 1.05rem; font-variant-numeric: tabular-nums; }
 small { display: block; font-size: 0.75rem; font-weight: 400; color: var(--muted-foreground); }
+.other-date { display: block; width: fit-content; white-space: normal; }
 .overnight { white-space: nowrap; font-weight: 600; color: var(--night-ink); }
 
 .uses { display: flex; gap: 0.4rem; }

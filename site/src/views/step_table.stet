@@ -1,9 +1,10 @@
 import fields
 import extra/data_table { Table, actions_column, column }
+import ../finder
 import ../pins
-import ../rules/journeys { Journey }
+import ../rules/search { Search }
 import ../rules/steps { Extra, Step, extra_at }
-import ../rules/trips { Trip }
+import ../rules/trips { Side, Trip }
 import ../words
 
 pub data Place { id: Text, at: Int }
@@ -13,7 +14,7 @@ pub view StepTable(steps: List<Step>, on.choose: Trip) {
   // Each step is compared with the one above it, so no column sorts.
   live columns = [
     column("price", "Price", width: 90, has_data: false),
-    column("there", "Time there", width: 120, has_data: false),
+    column("there", finder.weighing.counting.heading, width: 130, has_data: false),
     column("adds", "Adds", width: 160, cell_class: "wrap", has_data: false),
     column("outbound", "Outbound", cell_class: "wrap", has_data: false),
     column("inbound", "Return", cell_class: "wrap", has_data: false),
@@ -30,8 +31,8 @@ pub view StepTable(steps: List<Step>, on.choose: Trip) {
         "price" => <b class="cost">{words.dollars(step.price)}</b>
         "there" => <b class="time-there">{words.duration(step.minutes)}</b>
         "adds" => <Adds extra={extra_at(steps, row.at)}/>
-        "outbound" => <Way journey={step.trip.outbound}/>
-        "inbound" => <Way journey={step.trip.inbound}/>
+        "outbound" => <Way side={:outbound} trip={step.trip}/>
+        "inbound" => <Way side={:inbound} trip={step.trip}/>
         "traveling" => <span class="traveling">
           {words.duration(step.trip.minutes_traveling())}
         </span>
@@ -52,8 +53,14 @@ view Adds(extra: Extra?) {
   </p>
 }
 
-view Way(journey: Journey) {
+view Way(side: Side, trip: Trip) {
+  journey = trip.leg(side)
+  day = Search.of_trip(trip).day(side)
+
   <p class="way">
+    if day != finder.search.day(side) {
+      <span class="badge warning other-date">"Other date: {words.date(day)} "</span>
+    }
     "{words.times(journey)} "
     <small>
       "{words.airlines(journey)} · {words.stops(journey)}"
