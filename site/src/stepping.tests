@@ -177,3 +177,25 @@ test "a pick that's set aside isn't kept, and doesn't make its side first" {
   tab.click(opener)
   expect tab.is_checked("Keep my return")
 }
+
+test "the step that beats her trip is marked, and nothing beats it once she has chosen it" {
+  set_time_limit(120s)
+  tab = open_tab(january)
+  choose(tab, "inbound", sunday_lark)
+  tab.click(css("#outbound .price", text: "$505"))
+  expect picked(tab) == ["Fri 06:00 → Fri 14:57", sunday_lark]
+  tab.click(opener)
+  expect tab.texts(css("tr:has(.better) .cost")) == ["$431"]
+  expect tab.texts(css(".verdict"))
+    == ["Your trip is $505 for 38h 48m. With the $431 step, you'd save $74 and gain 3h 31m."]
+
+  // She's awake from 14:57 to 22:00 on Friday, and for all 15 hours of Saturday.
+  tab.click("Waking hours")
+  expect tab.has_text(css(".verdict"), "Your trip is $505 for 22h 03m.")
+
+  tab.click("Choose the $431 trip")
+  expect tab.texts(css(".total")) == ["Round trip $431"]
+  tab.click(opener)
+  expect tab.is_checked("Keep my return") and tab.is_visible("Nothing here beats your trip.")
+  expect tab.count(css(".better")) == 0
+}

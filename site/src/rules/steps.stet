@@ -5,8 +5,8 @@ import ./offers { Choices }
 import ./trips { Trip }
 
 // Which of the hours at the destination count.
-pub table Counting | label: Str | heading: Str {
-  all_hours        | "All hours" | "Time there"
+pub table Counting | label: Str     | heading: Str {
+  all_hours        | "All hours"    | "Time there"
   waking_hours     | "Waking hours" | "Waking time there"
 }
 
@@ -97,6 +97,20 @@ pub spec fn climb(steps: [Step]) -> Bool {
       steps[earlier].price < steps[later].price and steps[earlier].minutes < steps[later].minutes
     }
   }
+}
+
+// The dearest step that costs no more than her own trip, if it beats that.
+pub fn improvement_on(own: Step, steps: [Step]) -> Step? {
+  claim if result is some(better) { steps.has(better) and better.beats(own) }
+  claim if climb(steps) and result is some(better) {
+    not steps.any(step => better.price < step.price <= own.price)
+  }
+
+  // She's only told that nothing beats her trip if no step does.
+  claim if climb(steps) and result is none { not steps.any(step => step.beats(own)) }
+
+  dearest = try steps.last_where(step => step.price <= own.price)
+  if dearest.beats(own) { dearest } else { none }
 }
 
 // What a step adds to a cheaper one.

@@ -77,3 +77,19 @@ test "of equal pairs, the step has the least traveling, then is home soonest, th
   expect returns_shown(each([slow, late], [late, slow])) == [late]
   expect returns_shown(each([slow, soon, twin, late], [late, soon, slow, twin])) == [soon]
 }
+
+test "her trip is compared with the dearest step that costs no more" {
+  // These cost $390, $440, $450, $468 and $560. The fourth gives 47 hours.
+  steps = unbeaten(weekend, Filters {}, :all_hours)
+  (price, hours, marked) = each(
+    (500, 30, some(468)),
+    (500, 47, some(468)),
+    (468, 46, some(468)),
+    (468, 47, none),
+    (500, 48, none),
+    (389, 1, none),
+  )
+  own = Step { ..steps[0], price, minutes: hours * 60 }
+  expect improvement_on(own, steps)?.price == marked
+  expect improvement_on(own, []) is none
+}

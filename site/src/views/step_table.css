@@ -1,5 +1,7 @@
 b { font-size: 1.05rem; font-variant-numeric: tabular-nums; }
 small { display: block; font-size: 0.75rem; font-weight: 400; color: var(--muted-foreground); }
+.better { font-weight: 700; color: var(--success); }
+:global(tr):has(.better) { --row-background: var(--success-soft); }
 .other-date { display: block; width: fit-content; white-space: normal; }
 .overnight { white-space: nowrap; font-weight: 600; color: var(--night-ink); }
 

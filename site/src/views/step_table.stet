@@ -10,10 +10,10 @@ import ../words
 pub data Place { id: Text, at: Int }
 pub Place is fields.Fields
 
-pub view StepTable(steps: List<Step>, on.choose: Trip) {
+pub view StepTable(steps: List<Step>, better: Step?, on.choose: Trip) {
   // Each step is compared with the one above it, so no column sorts.
   live columns = [
-    column("price", "Price", width: 90, has_data: false),
+    column("price", "Price", width: 110, has_data: false),
     column("there", finder.weighing.counting.heading, width: 130, has_data: false),
     column("adds", "Adds", width: 160, cell_class: "wrap", has_data: false),
     column("outbound", "Outbound", cell_class: "wrap", has_data: false),
@@ -28,7 +28,10 @@ pub view StepTable(steps: List<Step>, on.choose: Trip) {
     view cell(row, field) {
       step = steps.get(row.at) else return
       match field {
-        "price" => <b class="cost">{words.dollars(step.price)}</b>
+        "price" => <p>
+          <b class="cost">"{words.dollars(step.price)} "</b>
+          if better == step { <small class="better">"Beats your trip"</small> }
+        </p>
         "there" => <b class="time-there">{words.duration(step.minutes)}</b>
         "adds" => <Adds extra={extra_at(steps, row.at)}/>
         "outbound" => <Way side={:outbound} trip={step.trip}/>

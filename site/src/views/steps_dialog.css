@@ -7,6 +7,8 @@ header { display: flex; align-items: center; justify-content: space-between; }
 .options { display: flex; flex-wrap: wrap; align-items: center; gap: 0.5rem 1.25rem; }
 .options label { font-weight: 400; }
 .summary { color: var(--muted-foreground); }
+.verdict { margin-top: 0.5rem; padding: 0.5rem 0.75rem; border-radius: var(--radius); background: var(--paper); }
+.beaten { background: var(--success-soft); }
 
 @media (width < 26rem) {
   .opener { padding-inline: 0.4rem; font-size: 0.85rem; }

@@ -2,7 +2,7 @@ import icons { Icon }
 import widgets/dialog { Dialog }
 import ../finder { weigh_by }
 import ../rules/picks { Picks }
-import ../rules/steps { Counting }
+import ../rules/steps { Counting, Step, improvement_on }
 import ../rules/trips { Trip }
 import ../rules/weighing { Weighing }
 import ../words
@@ -23,6 +23,8 @@ view StepsDialog(on.close) {
 
   live kept = if @keeps_pick { finder.board.picks.first_alone() } else { Picks {} }
   live steps = finder.weighing.steps(finder.search, finder.filters, @kept)
+  live own = finder.board.picks.trip().map(trip => Step(trip, finder.weighing.counting))
+  live better = if @own is some(own) { improvement_on(own, @steps) } else { none }
 
   fn choose(trip: Trip) {
     finder.choose(trip)
@@ -48,11 +50,27 @@ view StepsDialog(on.close) {
           }
         }
       </p>
+      if @own is some(own) { <Verdict own={own} better={@better}/> }
     </div>
     if not @steps.is_empty() {
-      <StepTable steps={@steps} on.choose={choose(value)}/>
+      <StepTable steps={@steps} better={@better} on.choose={choose(value)}/>
     }
   </Dialog>
+}
+
+view Verdict(own: Step, better: Step?) {
+  <p class="verdict" class.beaten={better is not none}>
+    "Your trip is {words.dollars(own.price)} for {words.duration(own.minutes)}. "
+    if better is some(step) {
+      <b>
+        "With the {words.dollars(step.price)} step, "
+        "you'd save {words.dollars(own.price - step.price)} "
+        "and gain {words.duration(step.minutes - own.minutes)}."
+      </b>
+    } else {
+      <b>"Nothing here beats your trip."</b>
+    }
+  </p>
 }
 
 view Options(edit keeps_pick: Bool) {
