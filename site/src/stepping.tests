@@ -199,3 +199,21 @@ test "the step that beats her trip is marked, and nothing beats it once she has 
   expect tab.is_checked("Keep my return") and tab.is_visible("Nothing here beats your trip.")
   expect tab.count(css(".better")) == 0
 }
+
+test "the chart draws each step and her trip to scale, and picks out the best value" {
+  // She has picked the nonstops at 17:50 on Friday and 08:05 on Sunday, which give 34h 34m.
+  tab = open_tab(january.replace("picks=", "picks=130.20835_121.20833"))
+  tab.set_reduced_motion(true)
+  tab.click(opener)
+  tab.click("Keep my return")
+  expect tab.count(css(".dot")) == 8 and tab.count(css(".dot.bargain")) == 2
+  expect tab.texts(css(".legend span")) == ["Best value: $1 an extra hour", "Your trip"]
+
+  // The chart spans 18h 15m and $179. The third step is 10h 15m and $42 past the first.
+  (plot, third) = (tab.bounding_box(css(".plot")), tab.bounding_boxes(css(".dot"))[2])
+  expect (third.x + third.width / 2.0 - (plot.x + plot.width * 615.0 / 1095.0)).abs() < 1.0
+  expect (third.y + third.height / 2.0 - (plot.y + plot.height * 137.0 / 179.0)).abs() < 1.0
+
+  hers = tab.bounding_box(css(".ring"))
+  expect (hers.x + hers.width / 2.0 - (plot.x + plot.width * 480.0 / 1095.0)).abs() < 1.0
+}

@@ -6,6 +6,7 @@ import ../rules/steps { Counting, Step, improvement_on }
 import ../rules/trips { Trip }
 import ../rules/weighing { Weighing }
 import ../words
+import ./step_chart { StepChart }
 import ./step_table { StepTable }
 
 pub view StepsButton() {
@@ -53,6 +54,7 @@ view StepsDialog(on.close) {
       if @own is some(own) { <Verdict own={own} better={@better}/> }
     </div>
     if not @steps.is_empty() {
+      <StepChart steps={@steps} own={@own}/>
       <StepTable steps={@steps} better={@better} on.choose={choose(value)}/>
     }
   </Dialog>
