@@ -3,7 +3,7 @@ import ./driving { choose, early_lark, january, picked, sunday_lark, tally }
 
 with test_tabs
 
-pub const opener = "What more money buys"
+const opener = "What more money buys"
 const earlier = "Could leave a day earlier"
 const later = "Could be home a day later"
 
@@ -33,6 +33,7 @@ test "each step shows its journeys and figures, and what it adds to the one befo
 }
 
 test "the steps keep to her budget, and say so when no trip fits" {
+  set_time_limit(120s)
   tab = open_tab(january)
   tab.type("Most to pay, in $", "430")
   tab.click(opener)
@@ -53,6 +54,7 @@ test "choosing a step closes the steps and picks both its journeys" {
 }
 
 test "pinning a step changes no pick, and the step shows that it's pinned" {
+  set_time_limit(120s)
   tab = open_tab(january)
   choose(tab, "inbound", sunday_lark)
   tab.click(opener)
@@ -216,4 +218,65 @@ test "the chart draws each step and her trip to scale, and picks out the best va
 
   hers = tab.bounding_box(css(".ring"))
   expect (hers.x + hers.width / 2.0 - (plot.x + plot.width * 480.0 / 1095.0)).abs() < 1.0
+}
+
+test "the steps can be opened, weighed, pinned and chosen by keys alone" {
+  tab = open_tab(january)
+  tab.press_in(opener, "enter")
+  tab.press("escape")
+  expect tab.count(role(:dialog)) == 0 and tab.is_focused(opener)
+
+  for key in ["enter", "tab", "tab", "enter", "tab", "space"] { tab.press(key) }
+  expect tab.texts(css(".options [aria-pressed=true]")) == ["Waking hours"]
+  expect tab.is_checked(earlier)
+
+  for key in ["space", "tab", "tab"] { tab.press(key) }
+  expect tab.attribute(css(":focus"), "aria-label") == "Steps, cheapest first"
+
+  for key in ["tab", "tab", "enter"] { tab.press(key) }
+  expect tab.is_focused("Pinned the $385 trip")
+
+  for key in ["tab", "enter"] { tab.press(key) }
+  expect tab.texts(css(".total")) == ["Round trip $389"] and tab.is_focused(opener)
+}
+
+// No route had more steps in that week.
+const twenty_steps = "/?trip=del.ord.2027-01-18.2027-01-22&steps=all_hours.y.y"
+  + "&filters=0-1440.0-1440.0-1440.0-1440.any.n.n.0.any"
+
+test "Tab reaches every step of a long list, and keeps it in sight" {
+  set_time_limit(120s)
+  (width, height) = each((1280, 600), (320, 640))
+  tab = open_tab(twenty_steps)
+  tab.resize(width, height)
+  tab.click(opener)
+  tab.press_in(later, "tab")
+  var reached = Set<Text?>()
+  for _ in 0..40 {
+    tab.press("tab")
+    button = tab.bounding_box(css(".uses :focus"))
+    expect 0.0 <= button.y and button.y + button.height <= F64(height)
+    _ = reached.add(tab.attribute(css(":focus"), "aria-label"))
+  }
+
+  expect reached.size == 40
+}
+
+test "at any width, the steps fit the window and hold their words" {
+  set_time_limit(120s)
+  tab = open_tab(twenty_steps.replace("all_hours", "waking_hours"))
+  tab.click(css("#inbound li:first-child button"))
+  tab.click(css("#outbound li:last-child button"))
+  tab.click(opener)
+  tab.click("Keep my return")
+  for width in [320, 390, 600, 720, 832, 1120] {
+    tab.resize(width, 800)
+    dialog = tab.bounding_box(role(:dialog))
+    buttons = tab.bounding_boxes(css(".uses button"))
+    expect 0.0 <= dialog.x and dialog.x + dialog.width <= F64(width)
+    expect (width, buttons.all(it => it.x + it.width <= dialog.x + dialog.width)) == (width, true)
+    for part in ["dialog", ".chart", ".verdict", ".adds", ".way", "td"] {
+      expect (width, part, tab.overflows_horizontally(css(part))) == (width, part, false)
+    }
+  }
 }

@@ -11,7 +11,7 @@ header { display: flex; align-items: center; justify-content: space-between; }
 .beaten { background: var(--success-soft); }
 
 @media (width < 26rem) {
-  .opener { padding-inline: 0.4rem; font-size: 0.85rem; }
+  .opener { max-width: 5.75rem; padding-inline: 0.25rem; font-size: 0.8rem; }
   .opener :global(svg) { display: none; }
   .steps { padding: 0.75rem; }
 }
