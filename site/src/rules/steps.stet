@@ -1,6 +1,7 @@
 // What more money buys: the pairs that no other beats on both price and time there.
 import ./clock { hour }
 import ./filters { Filters }
+import ./journeys { Journey }
 import ./offers { Choices }
 import ./trips { Trip }
 
@@ -15,6 +16,9 @@ pub data Step { trip: Trip, price: Int, minutes: Int }
 
 pub fn Step.new(trip: Trip, counting: Counting) -> Step {
   claim result.trip == trip and result.price == trip.price()
+  claim if counting == :all_hours {
+    result.minutes == trip.inbound.leaves().utc - trip.outbound.lands().utc
+  }
 
   minutes = match counting {
     :all_hours => trip.minutes_there()
@@ -53,31 +57,75 @@ pub fn unbeaten(choices: Choices, filters: Filters, counting: Counting) -> List<
       and step == Step(step.trip, counting)
   }
 
-  claim every outbound in choices.outbound {
-    every inbound in choices.inbound {
-      trip = Trip { outbound, inbound }
-      if filters.allow(trip) { account_for(result, Step(trip, counting)) }
+  claim every trip: Trip {
+    if choices.outbound.has(trip.outbound)
+        and choices.inbound.has(trip.inbound)
+        and filters.allow(trip) {
+      account_for(result, Step(trip, counting))
     }
   }
 
   claim climb(result)
 
-  var steps = List<Step>()
-  for outbound in choices.outbound {
-    for inbound in choices.inbound {
-      step = Step(Trip { outbound: copy outbound, inbound }, counting)
-      if steps.any(it => it.stands_for(step)) or not filters.allow(step.trip) { continue }
-      steps.retain(it => not step.stands_for(it))
-      steps.push(step)
+  pairs = choices.outbound.flat_map(it => pairs_with(it, choices.inbound, filters, counting))
+  prove every outbound in choices.outbound {
+    every inbound in choices.inbound {
+      trip = Trip { outbound, inbound }
+      if filters.allow(trip) { pairs.has(Step(trip, counting)) }
     }
   }
 
-  steps.sorted_by(step => step.price)
+  staircase(pairs)
+}
+
+fn pairs_with(
+  outbound: Journey,
+  partners: [Journey],
+  filters: Filters,
+  counting: Counting,
+) -> List<Step> {
+  claim every inbound in partners {
+    trip = Trip { outbound, inbound }
+    if filters.allow(trip) { result.has(Step(trip, counting)) }
+  }
+
+  partners.filter_map(inbound => {
+    trip = Trip { outbound: copy outbound, inbound }
+    if filters.allow(trip) { Step(trip, counting) } else { none }
+  })
+}
+
+fn staircase(pairs: [Step]) -> List<Step> {
+  claim climb(result)
+  claim every step in result { pairs.has(step) }
+  claim every pair in pairs { account_for(result, pair) }
+
+  var steps = List<Step>()
+  for at, pair in pairs {
+    invariant climb(steps)
+    invariant every done in pairs[..at] { steps.any(it => it.stands_for(done)) }
+
+    if not steps.any(it => it.stands_for(pair)) { steps = with_step(steps, pair) }
+  }
+
+  steps
+}
+
+// Puts a step in its place, and drops those that it stands for.
+fn with_step(steps: [Step], step: Step) -> List<Step> {
+  proved require climb(steps) and not steps.any(it => it.stands_for(step))
+  claim climb(result) and result.has(step)
+  claim every it in result { it == step or steps.has(it) }
+  claim every it in steps { result.has(it) or step.stands_for(it) }
+
+  steps.filter(it => it.price < step.price) + [step] + steps.filter(it => it.minutes > step.minutes)
 }
 
 // The pair beats no step, and some step equals or beats it. A step that only equals it has less
 // traveling, or as much and is home no later.
 pub spec fn account_for(steps: [Step], pair: Step) -> Bool {
+  opaque
+
   loses_every_tie = every step in steps {
     if step.price == pair.price and step.minutes == pair.minutes {
       saved = pair.trip.minutes_traveling() - step.trip.minutes_traveling()

@@ -1,8 +1,8 @@
 // Which pairs are weighed for the steps.
-import ./journeys { Journey }
 import ./filters { Filters }
+import ./journeys { Journey }
 import ./offers { Choices }
-import ./picks { Picks }
+import ./picks { Board, Picks, a_trip_on_offer_stays_whole }
 import ./search { Search, first_day, last_day }
 import ./steps { Counting, Step, account_for, climb, unbeaten }
 import ./trips { Side, Trip }
@@ -27,10 +27,19 @@ pub fn Weighing.steps(self, search: Search, filters: Filters, kept: Picks) -> Li
   }
 
   claim climb(result)
+  claim every step in result {
+    if search.problem() is none { is_found_on_its_dates(step.trip, search) }
+  }
 
   choices = Choices {
     outbound: @journeys(:outbound, search, kept),
     inbound: @journeys(:inbound, search, kept),
+  }
+
+  prove every trip: Trip {
+    if @weighs(trip, search, filters, kept) {
+      choices.outbound.has(trip.outbound) and choices.inbound.has(trip.inbound)
+    }
   }
 
   unbeaten(choices, filters, @counting)
@@ -69,4 +78,42 @@ fn Weighing.journeys(self, side: Side, search: Search, kept: Picks) -> List<Jour
   }
 
   found.filter(journey => kept.on(side) is none or kept.on(side) == journey)
+}
+
+// A search of the trip's own dates makes sense, is for the same cities, and finds both journeys.
+spec fn is_found_on_its_dates(trip: Trip, search: Search) -> Bool {
+  moved = Search.of_trip(trip)
+  moved.home == search.home
+    and moved.destination == search.destination
+    and moved.problem() is none
+    and moved.journeys(:outbound).has(trip.outbound)
+    and moved.journeys(:inbound).has(trip.inbound)
+}
+
+// Choosing a step gives her exactly that trip, at the price that it showed, with her filters as
+// they were.
+pub proof fn choosing_gives_the_step(
+  weighing: Weighing,
+  search: Search,
+  filters: Filters,
+  kept: Picks,
+  picks: Picks,
+  step: Step,
+) {
+  require search.problem() is none and weighing.steps(search, filters, kept).has(step)
+
+  claim if Search.of_trip(step.trip).choices() returns choices {
+    if Board(choices, filters, picks.replaced_by(step.trip)) returns board {
+      board.picks.trip() == step.trip
+        and board.picks.first == picks.first
+        and board.lowest_price() == step.price
+    }
+  }
+
+  prove is_found_on_its_dates(step.trip, search) and filters.allow(step.trip)
+  prove step.price == step.trip.price()
+
+  if Search.of_trip(step.trip).choices() returns choices {
+    a_trip_on_offer_stays_whole(choices, filters, step.trip, picks.first)
+  }
 }
