@@ -102,6 +102,7 @@ fn staircase(pairs: [Step]) -> List<Step> {
 
   var steps = List<Step>()
   for at, pair in pairs {
+    // Since the steps climb, a pair that one of them stands for can beat none of the others.
     invariant climb(steps)
     invariant every done in pairs[..at] { steps.any(it => it.stands_for(done)) }
 

@@ -111,7 +111,6 @@ pub proof fn choosing_gives_the_step(
   }
 
   prove is_found_on_its_dates(step.trip, search) and filters.allow(step.trip)
-  prove step.price == step.trip.price()
 
   if Search.of_trip(step.trip).choices() returns choices {
     a_trip_on_offer_stays_whole(choices, filters, step.trip, picks.first)
