@@ -20,9 +20,12 @@ tried in Chromium.
    become exact. Click a pick again to drop it. Point at a row to see which partner gives its price.
 4. Pin the pairs you like, and compare their hours at the destination. Each pin that you remove
    by its × has an Undo for ten seconds.
+5. Open **What more money buys** to see the pairs that no other beats on both price and time there,
+   and what each adds to the one before. Choose one, or pin it.
 
 Pins are kept in the browser. A third of a second after a change, the address has the search, the
-filters and the picks for its two cities, even those set aside. So you can reload, or send it on.
+filters and the picks for its two cities, even those set aside. It has the steps' kind of hours and
+two day boxes too. So you can reload, or send it on.
 
 ## Its rules
 
@@ -69,7 +72,9 @@ filters and the picks for its two cities, even those set aside. So you can reloa
 - "Keep my return", or outbound, weighs only pairs that have your first standing pick. It's ticked
   each time the steps open, and unticking it changes no pick.
 - The two day boxes add the day before you leave and the day after you're home, in every combination,
-  if the timetable has those days. They change neither the lists nor the bar.
+  if the timetable has those days. They change neither the lists nor the bar. A journey on such a
+  day is marked. The boxes stay ticked after "Choose", and then count from the new dates.
+- The chart picks out as "Best value" each step that has the fewest dollars per extra hour.
 - With both legs picked, the dearest step that costs no more than your trip is marked if it beats it.
 - "Choose" moves the search to the step's dates and picks both journeys, and changes no filter. The
   side of your first standing pick stays first. With none, the return is first.
@@ -109,6 +114,17 @@ claims are in site/src/rules, and stop where the views take their answers.
   difference of the two local dates and clocks, less that of the offsets. A journey's is the sum of
   its flights and waits, and the two journeys and the stay add up to the whole time away.
 - Sorting a list puts it in the order asked for, and loses no row.
+- **Every step is a real pair** that passes the filters and has the pick that's kept, on the days
+  that are allowed and within the timetable. Its price and time there are that pair's own. Counting
+  waking hours is only tested.
+  - No such pair, among the journeys that were found, beats a step, and each is equaled or beaten by
+    one. Of equal pairs, the step has the least traveling, and then is home soonest.
+  - Each step costs more than the one before and gives more time. What it adds is the difference,
+    and its dollars per extra hour are rounded up.
+  - A marked step beats your trip, and is the dearest that costs no more. If none is marked, no step
+    beats your trip.
+  - A search of a step's dates, with its journeys picked and the same filters, has exactly that trip
+    at that price, with the same side first. That "Choose" makes that search is only tested.
 
 ## What's checked as it runs
 
@@ -133,6 +149,12 @@ claims are in site/src/rules, and stop where the views take their answers.
   set aside, and draws, saves and writes in its address what they answer. Page tests read its figures
   back, and compare most of them with ones that were worked out separately.
 - That the row with the focus is in sight, and that words fit their boxes, at five sizes of window.
+- The steps' chart and its "Best value", the mark on other dates, what you'd save and gain, and which
+  of two pairs that tie in every way is shown. That the steps work by keyboard, and fit windows from
+  320 pixels wide.
+
+Speed was measured by hand. The route with the most pairs is Boston to San Francisco, which has about
+23,000 with both day boxes ticked and no filters. Its steps open in 0.1 to 0.2 seconds.
 
 ## The code
 
@@ -140,5 +162,6 @@ In site/src, rules/ has the rules and timetable.txt, with no vars or views. find
 pins.stet have the state, and views/ has each part of the page beside its styles.
 
 It uses Stet's look, icons, range slider, dialogs, tabs, toasts, tooltips and data table. It leaves
-out the combobox, since 14 cities fit a plain select. The data table compares the pins, but doesn't
-draw the two lists, where a row is one button round a timeline and has no columns.
+out the combobox, since 14 cities fit a plain select. The data table compares the pins and lists the
+steps, but doesn't draw the two lists, where a row is one button round a timeline and has no columns.
+The steps' chart is drawn by hand, since Stet has no part for charts.
