@@ -269,7 +269,7 @@ test "at any width, the steps fit the window and hold their words" {
   tab.click(css("#outbound li:last-child button"))
   tab.click(opener)
   tab.click("Keep my return")
-  for width in [320, 390, 600, 720, 832, 1120] {
+  for width in [320, 390, 600, 720, 832, 860, 991, 992, 1120] {
     tab.resize(width, 800)
     dialog = tab.bounding_box(role(:dialog))
     buttons = tab.bounding_boxes(css(".uses button"))

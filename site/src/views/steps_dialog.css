@@ -10,6 +10,11 @@ header { display: flex; align-items: center; justify-content: space-between; }
 .verdict { margin-top: 0.5rem; padding: 0.5rem 0.75rem; border-radius: var(--radius); background: var(--paper); }
 .beaten { background: var(--success-soft); }
 
+/* Where the table's columns wouldn't all fit, this is narrow enough to turn its rows into cards. */
+@media (width < 62rem) {
+  .steps { width: 36rem; }
+}
+
 @media (width < 26rem) {
   .opener { max-width: 5.75rem; padding-inline: 0.25rem; font-size: 0.8rem; }
   .opener :global(svg) { display: none; }
