@@ -58,6 +58,8 @@ two day boxes too. So you can reload, or send it on.
 - While the form makes no sense, the lists keep the search from before that city was chosen, or from
   before that date's field got the focus.
 - The timetable runs from 2020 to 2099, past days included, with today's daylight saving rules.
+- On a phone of 320 by 640 with no pins, the page opens with the first journey's times and price in
+  sight. On one that's 390 wide, two pins' prices and times there are in sight at once.
 
 ### What more money buys
 
@@ -76,9 +78,25 @@ two day boxes too. So you can reload, or send it on.
   day is marked. The boxes stay ticked after "Choose", and then count from the new dates.
 - The chart picks out as "Best value" each step that has the fewest dollars per extra hour.
 - With both legs picked, the dearest step that costs no more than your trip is marked if it beats it.
+  The verdict says what you'd save and gain, and leaves out either if it's nothing.
 - "Choose" moves the search to the step's dates and picks both journeys, and changes no filter. The
   side of your first standing pick stays first. With none, the return is first.
 - "Pin" changes no search or pick. A pinned step says "Pinned", and is unpinned where any pin is.
+
+### A week earlier or later
+
+- Each of the Itinerary's two buttons stands for the same flight numbers, every one leaving seven
+  days away by its own airport's calendar. It shows that trip's dates, and its price at those days'
+  fares, with any discount.
+- The dates are that trip's own. If a clock change takes the last landing across midnight, the day
+  home moves by six days or eight.
+- A week is "not available" if it leaves or gets home outside the timetable, or if a clock change
+  makes it break a rule above, as by cutting a connection short. Its button then shows your own dates
+  moved by seven days, and does nothing. A filter never makes a week unavailable.
+- Clicking a week moves the search to its dates, picks both journeys and lifts the filters that it
+  breaks. The side that you picked first stays first, and no pin changes. The Itinerary stays open
+  with the focus on that button, even if it's now "not available".
+- Moving back gives the trip that you began with, but doesn't put back a filter that was lifted.
 
 ## What's proved
 
