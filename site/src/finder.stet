@@ -70,6 +70,16 @@ pub fn choose(trip: Trip) {
 pub fn show(trip: Trip) {
   @search = Search.of_trip(trip)
   @wanted = Picks { outbound: trip.outbound, inbound: trip.inbound }
+  make_room_for(trip)
+}
+
+// Unlike a step, another week's trip may break her filters.
+pub fn move_to(trip: Trip) {
+  choose(trip)
+  make_room_for(trip)
+}
+
+fn make_room_for(trip: Trip) {
   if not @filters.allow(trip) {
     @filters = @filters.lifted_for(trip)
     toasts.show("The filters that ruled that trip out have been lifted.")

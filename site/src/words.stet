@@ -52,8 +52,9 @@ pub fn times(journey: Journey) -> Text {
   "{day_and_time(journey.leaves())} → {day_and_time(journey.lands())}"
 }
 
-pub fn dates(trip: Trip) -> Text {
-  "{date(trip.outbound.leaves().day())} to {date(trip.inbound.lands().day())}"
+pub fn dates(trip: Trip, days_later: Int = 0) -> Text {
+  (leave_day, home_day) = (trip.outbound.leaves().day(), trip.inbound.lands().day())
+  "{date(leave_day + days_later)} to {date(home_day + days_later)}"
 }
 
 pub fn route_and_dates(trip: Trip) -> Text {

@@ -4,9 +4,10 @@ import ../rules/airports { Airport }
 import ../rules/clock { Time }
 import ../rules/journeys { Journey, Wait }
 import ../rules/trips { Side, Trip }
+import ../rules/weeks { Week }
 import ../words
 
-pub view Itinerary(trip: Trip, on.close) {
+pub view Itinerary(trip: Trip, on.move: Trip, on.close) {
   <Dialog class="itinerary" aria-label="Itinerary" on.close={on.close()}>
     <header>
       <h2>"{trip.outbound.from().city} to {trip.outbound.to().city} and back"</h2>
@@ -14,6 +15,9 @@ pub view Itinerary(trip: Trip, on.close) {
         <Icon name={icons.x}/>
       </button>
     </header>
+    <div class="weeks" role="group" aria-label="The same flights in another week">
+      for week in Week.all { <WeekButton week={week} trip={trip} on.move={on.move(value)}/> }
+    </div>
     <div class="legs">
       for side in Side.all { <Leg side={side} journey={trip.leg(side)}/> }
     </div>
@@ -29,6 +33,26 @@ pub view Itinerary(trip: Trip, on.close) {
       <div><dt>"Round trip"</dt><dd>{words.dollars(trip.price())}</dd></div>
     </dl>
   </Dialog>
+}
+
+view WeekButton(week: Week, trip: Trip, on.move: Trip) {
+  live moved = week.move(trip)
+
+  // A button that's really disabled would lose the keyboard's focus.
+  <button
+    class="week week-{week.name}"
+    aria-disabled={@moved is none}
+    on.click={if @moved is some(moved) { on.move(moved) }}
+  >
+    "{week.label} "
+    if @moved is some(moved) {
+      <small>"{words.dates(moved)} "</small>
+      <b>{words.dollars(moved.price())}</b>
+    } else {
+      <small>"{words.dates(trip, days_later: week.days)} "</small>
+      <i>"not available"</i>
+    }
+  </button>
 }
 
 view Leg(side: Side, journey: Journey) {
