@@ -202,6 +202,24 @@ test "the step that beats her trip is marked, and nothing beats it once she has 
   expect tab.count(css(".better")) == 0
 }
 
+test "the verdict doesn't mention saving nothing" {
+  set_time_limit(120s)
+  tab = open_tab(january)
+  choose(tab, "inbound", sunday_lark)
+  choose(tab, "outbound", "Fri 18:20 → Fri 23:26")
+  tab.click(opener)
+  expect tab.texts(css(".verdict b")) == ["With the $431 step, you'd gain 12h."]
+}
+
+test "nor does it mention gaining nothing" {
+  set_time_limit(120s)
+  tab = open_tab(january)
+  choose(tab, "outbound", "Fri 11:45 → Fri 16:56")
+  choose(tab, "inbound", "Sat 19:30 → Sun 12:37")
+  tab.click(opener)
+  expect tab.texts(css(".verdict b")) == ["With the $385 step, you'd save $4."]
+}
+
 test "the chart draws each step and her trip to scale, and picks out the best value" {
   // She has picked the nonstops at 17:50 on Friday and 08:05 on Sunday, which give 34h 34m.
   tab = open_tab(january.replace("picks=", "picks=130.20835_121.20833"))

@@ -63,6 +63,13 @@ pub fn route_and_dates(trip: Trip) -> Text {
 
 pub fn dollars(amount: Int) -> Text { "${amount.with_commas()}" }
 
+pub fn gains(saved: Int, minutes: Int) -> Text {
+  var halves = List<Text>()
+  if saved > 0 { halves.push("save {dollars(saved)}") }
+  if minutes > 0 { halves.push("gain {duration(minutes)}") }
+  halves.join(" and ")
+}
+
 pub fn leg(side: Side) -> Str {
   if side == :outbound { "outbound" } else { "return" }
 }

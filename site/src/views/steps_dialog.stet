@@ -64,11 +64,8 @@ view Verdict(own: Step, better: Step?) {
   <p class="verdict" class.beaten={better is not none}>
     "Your trip is {words.dollars(own.price)} for {words.duration(own.minutes)}. "
     if better is some(step) {
-      <b>
-        "With the {words.dollars(step.price)} step, "
-        "you'd save {words.dollars(own.price - step.price)} "
-        "and gain {words.duration(step.minutes - own.minutes)}."
-      </b>
+      gains = words.gains(own.price - step.price, step.minutes - own.minutes)
+      <b>"With the {words.dollars(step.price)} step, you'd {gains}."</b>
     } else {
       <b>"Nothing here beats your trip."</b>
     }
