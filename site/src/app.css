@@ -72,3 +72,11 @@ main { display: flex; gap: 1rem; padding: 0.85rem 1.25rem; }
   .lists :global(:is(button, select)) { scroll-margin-block: 6.25rem 10rem; }
   .dock { position: sticky; bottom: 0; z-index: 5; background: var(--paper); }
 }
+
+/* The smallest phones give up some room here, so that the first journey is in sight. */
+@media (width < 23rem) {
+  .masthead { row-gap: 0.25rem; padding-block: 0.35rem 0.5rem; }
+  h1 { font-size: 1.25rem; }
+  .advice { display: none; }
+  main { padding-top: 0.35rem; }
+}

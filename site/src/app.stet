@@ -24,7 +24,7 @@ view Page() {
     <header class="masthead dark">
       <hgroup>
         <h1>"Round trips " <em>"from either end"</em></h1>
-        <p>"Start with the leg you care about. The flights are made up."</p>
+        <p><span class="advice">"Start with the leg you care about. "</span>"The flights are made up."</p>
       </hgroup>
       <SearchForm/>
     </header>

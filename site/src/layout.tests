@@ -1,5 +1,5 @@
 // These need a real layout or real fields, so they run in Chromium.
-import test_tabs { css, open_tab, role }
+import test_tabs { css, open_blank_tab, open_tab, role }
 import ./driving { choose, evening_nonstop, prices, sunday_nonstop, tally }
 
 with test_tabs
@@ -41,6 +41,24 @@ test "on a phone, the dinner switch is in sight without opening the filters" {
   expect dinner.y >= 0.0 and dinner.y + dinner.height <= tab.bounding_box(css(".dock")).y
   tab.click("Home by Sunday dinner Land by 18:00")
   expect tally(tab, "outbound") == (30, 15_357)
+}
+
+test "a small phone opens with the first journey's times and price in sight" {
+  set_time_limit(120s)
+  tab = open_blank_tab()
+  tab.resize(320, 640)
+
+  // The links have picks, or the longest day's name and prices, all of which take more lines.
+  tab.visit(
+    each(
+      "/",
+      "/?picks=130.20884_121.20882",
+      "/?trip=bos.syd.2027-03-22.2027-03-31",
+      "/?trip=syd.sfo.2027-03-22.2027-03-31&picks=1130.20906_1120.20899",
+    )
+  )
+  row = tab.bounding_box(css("#outbound li:first-child .headline"))
+  expect 0.0 <= row.y and row.y + row.height <= tab.bounding_box(css(".dock")).y
 }
 
 test "a date can be typed a key at a time" {

@@ -36,3 +36,7 @@ h3 {
 
 .segmented { display: flex; width: auto; }
 .segmented button { flex: 1; }
+
+@media (width < 23rem) {
+  .dinner { gap: 0.25rem; padding: 0.25rem 0.5rem; font-size: 0.78rem; }
+}

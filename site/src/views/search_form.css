@@ -33,3 +33,7 @@ select, input { width: 100%; }
   .search { width: 100%; grid-template-columns: minmax(0, 1fr) auto minmax(0, 1fr); column-gap: 0.3rem; }
   .last { grid-column: 3; }
 }
+
+@media (width < 23rem) {
+  .search { row-gap: 0.25rem; }
+}

@@ -50,3 +50,8 @@ small { display: block; font-size: 0.72rem; color: #c3cdea; }
   .total b { font-size: 1.15rem; }
   .pin-button { min-width: 0; }
 }
+
+@media (width < 23rem) {
+  .actions { gap: 0.35rem; }
+  .actions button { padding-inline: 0.45rem; }
+}
