@@ -73,6 +73,11 @@ main { display: flex; gap: 1rem; padding: 0.85rem 1.25rem; }
   .dock { position: sticky; bottom: 0; z-index: 5; background: var(--paper); }
 }
 
+/* The pins take more lines here, which makes the dock taller. */
+@media (width < 40rem) {
+  .lists :global(:is(button, select)) { scroll-margin-block-end: 12rem; }
+}
+
 /* The smallest phones give up some room here, so that the first journey is in sight. */
 @media (width < 23rem) {
   .masthead { row-gap: 0.25rem; padding-block: 0.35rem 0.5rem; }

@@ -61,6 +61,27 @@ test "a small phone opens with the first journey's times and price in sight" {
   expect 0.0 <= row.y and row.y + row.height <= tab.bounding_box(css(".dock")).y
 }
 
+test "on a phone, two pins' prices and times there are in sight at once" {
+  set_time_limit(120s)
+  tab = open_blank_tab()
+  if each(false, true) { tab.add_touch_screen() }
+  tab.resize(390, 800)
+  tab.visit("/")
+  ids = each(
+    `"121.20882_131.20883", "121.20882_130.20884"`,
+    `"1120.20899_1130.20906", "1120.20899_1130.20990", "121.20882_130.20884"`,
+  )
+  tab.store(:local, "pins", "\{\"ids\": [{ids}]}")
+  list = tab.bounding_box(css(".pin-board ul"))
+  crosses = tab.bounding_boxes(css(".pin button.icon"))
+  for figures in tab.bounding_boxes(css(".pin b"))[..2] {
+    expect list.x <= figures.x and figures.x + figures.width <= list.x + list.width
+    expect not crosses.any(it => it.overlaps(figures))
+  }
+
+  expect not tab.overflows_horizontally(css("html")) and tab.is_visible("Compare")
+}
+
 test "a date can be typed a key at a time" {
   tab = open_tab("/")
   tab.focus("Leave on")

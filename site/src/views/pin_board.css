@@ -22,3 +22,18 @@ small { display: block; font-size: 0.72rem; color: var(--muted-foreground); }
   .pin-board { gap: 0.5rem; margin: 0; padding: 0.35rem 0.5rem; border-top: 1px solid var(--border); }
   h2 { display: none; }
 }
+
+/* Two pins fit side by side at 390 pixels. Each has its figures on top, and its × beside the rest. */
+@media (width < 40rem) {
+  .pin-board, ul { gap: 0.25rem; }
+  .pin { position: relative; flex: 1 0 9.25rem; align-items: stretch; max-width: max-content; padding: 0; }
+  .show { flex: 1; padding: 0.25rem 0.4rem; font-size: 0.78rem; white-space: normal; }
+  small { min-height: 1.75rem; padding-inline-end: 1.3rem; font-size: 0.68rem; }
+  .pin .icon { position: absolute; inset-block-end: 0; inset-inline-end: 0; }
+  .pin-board > button { flex-direction: column; gap: 0.1rem; height: auto; padding: 0.4rem 0.2rem; font-size: 0.68rem; }
+}
+
+/* A touch screen has a larger ×, which mustn't reach the price. */
+@media (width < 40rem) and (pointer: coarse) {
+  small { min-height: 2.1rem; }
+}
