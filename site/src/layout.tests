@@ -46,6 +46,7 @@ test "on a phone, the dinner switch is in sight without opening the filters" {
 test "a small phone opens with the first journey's times and price in sight" {
   set_time_limit(120s)
   tab = open_blank_tab()
+  if each(false, true) { tab.add_touch_screen() }
   tab.resize(320, 640)
 
   // The links have picks, or the longest day's name and prices, all of which take more lines.

@@ -78,3 +78,10 @@ ul { margin: -1px 0 0; padding: 0; list-style: none; }
   h2 { grid-column: 1 / -1; }
   select { grid-area: 2 / 2; }
 }
+
+/* The tab and the form say as much as the heading, so the smallest phones keep it for screen readers. */
+@media (width < 23rem) {
+  header { padding-block: 0.35rem 0.25rem; }
+  h2 { position: absolute; width: 1px; height: 1px; overflow: hidden; clip-path: inset(50%); }
+  select { grid-row: 1; }
+}
