@@ -24,7 +24,10 @@ view Page() {
     <header class="masthead dark">
       <hgroup>
         <h1>"Round trips " <em>"from either end"</em></h1>
-        <p><span class="advice">"Start with the leg you care about. "</span>"The flights are made up."</p>
+        <p>
+          <span class="advice">"Start with the leg you care about. "</span>
+          "The flights are made up."
+        </p>
       </hgroup>
       <SearchForm/>
     </header>

@@ -16,7 +16,9 @@ pub view Itinerary(trip: Trip, on.move: Trip, on.close) {
       </button>
     </header>
     <div class="weeks" role="group" aria-label="The same flights in another week">
-      for week in Week.all { <WeekButton week={week} trip={trip} on.move={on.move(value)}/> }
+      for week in Week.all {
+        <WeekButton week={week} trip={trip} on.move={on.move(value)}/>
+      }
     </div>
     <div class="legs">
       for side in Side.all { <Leg side={side} journey={trip.leg(side)}/> }
