@@ -5,12 +5,14 @@ import ./timetable
 
 pub fn leaving_on(from: Airport, to: Airport, day: Int) -> List<Journey> {
   claim every journey in result { journey.joins(from, to) and journey.leaves_on(day) }
+  claim every journey in result { is_timetabled(journey) }
 
   var found = List<Journey>()
   var begun = timetable.departures(from, day).map(flight => Journey(flight))
   while begun.pop() is some(journey) {
     invariant every it in begun { it.flights[0].from == from and it.leaves_on(day) }
     invariant every it in found { it.joins(from, to) and it.leaves_on(day) }
+    invariant begun.all(is_timetabled) and found.all(is_timetabled)
 
     if journey.to() == to {
       found.push(journey)
@@ -26,18 +28,28 @@ pub fn leaving_on(from: Airport, to: Airport, day: Int) -> List<Journey> {
 // land on the day before.
 pub fn landing_on(from: Airport, to: Airport, day: Int) -> List<Journey> {
   claim every journey in result { journey.joins(from, to) and journey.lands_on(day) }
+  claim every journey in result { is_timetabled(journey) }
 
   var found = List<Journey>()
   for leaving in day - 3..=day + 1 {
+    invariant every it in found {
+      it.joins(from, to) and it.lands_on(day) and is_timetabled(it)
+    }
+
     found.append(leaving_on(from, to, leaving).filter(journey => journey.lands().day() == day))
   }
 
   found
 }
 
+pub spec fn is_timetabled(journey: Journey) -> Bool {
+  every flight in journey.flights { timetable.lists(flight) }
+}
+
 // The ways to go on by one more flight.
 fn continuations(journey: Journey) -> List<Journey> {
   claim every longer in result { longer.flights[0] == journey.flights[0] }
+  claim if is_timetabled(journey) { result.all(is_timetabled) }
 
   (here, day) = (journey.to(), journey.lands().day())
   onward = timetable.departures(here, day) + timetable.departures(here, day + 1)

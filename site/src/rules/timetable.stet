@@ -72,9 +72,20 @@ fn Service.flight_on(self, day: Int) -> Flight {
   Flight(@airline, @number, @from, @to, leaves, @minutes, @fare_on(day))
 }
 
+// Whether the timetable has this flight on its day, with these times and this fare.
+pub spec fn lists(flight: Flight) -> Bool {
+  day = flight.leaves.day()
+  any service in services {
+    service.weekdays[weekday(day)]
+      and service.flight_on(day) returns _
+      and service.flight_on(day) == flight
+  }
+}
+
 // The flights that leave an airport on one day of its own calendar.
 pub fn departures(airport: Airport, day: Int) -> List<Flight> {
   claim every flight in result { flight.from == airport and flight.leaves.is_on(day) }
+  claim every flight in result { lists(flight) }
 
   services
     .filter(service => service.from == airport and service.weekdays[weekday(day)])
@@ -82,6 +93,21 @@ pub fn departures(airport: Airport, day: Int) -> List<Flight> {
 }
 
 pub fn find_flight(number: Int, day: Int) -> Flight? {
+  claim if result is some(found) {
+    lists(found) and found.number == number and found.leaves.is_on(day)
+  }
+
+  claim every flight: Flight {
+    if lists(flight) and flight.number == number and flight.leaves.day() == day { result == flight }
+  }
+
+  proof numbers_differ()
   service = try services.first_where(it => it.number == number and it.weekdays[weekday(day)])
   service.flight_on(day)
+}
+
+proof fn numbers_differ() {
+  claim every one in services {
+    every other in services { one.number != other.number or one == other }
+  }
 }
