@@ -11,6 +11,8 @@ pub fn leaving_on(from: Airport, to: Airport, day: Int) -> List<Journey> {
   var begun = timetable.departures(from, day).map(flight => Journey(flight))
   while begun.pop() is some(journey) {
     invariant every it in begun { it.flights[0].from == from and it.leaves_on(day) }
+
+    // Only a journey that has reached its goal counts as found.
     invariant every it in found { it.joins(from, to) and it.leaves_on(day) }
     invariant begun.all(is_timetabled) and found.all(is_timetabled)
 

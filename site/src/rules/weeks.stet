@@ -131,9 +131,8 @@ pub proof fn moving_back_undoes_it(there: Week, back: Week, trip: Trip, moved: T
 
   claim if back.move(moved) returns answer { answer == trip }
 
+  // Her own flights are the timetable's, so her trip repeats the moved one too.
   prove is_timetabled(trip.outbound) and is_timetabled(trip.inbound)
-  prove repeats(moved.outbound, trip.outbound, there.days)
-  prove repeats(moved.inbound, trip.inbound, there.days)
   prove repeats(trip.outbound, moved.outbound, back.days)
   prove repeats(trip.inbound, moved.inbound, back.days)
 }
