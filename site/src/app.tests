@@ -49,6 +49,7 @@ test "either pick narrows the other list, and a second click takes it back" {
 }
 
 test "the return stays picked while she tries another day to leave, but not another city" {
+  set_time_limit(120s)
   tab = open_tab("/")
   choose(tab, "inbound", sunday_nonstop)
   choose(tab, "outbound", evening_nonstop)

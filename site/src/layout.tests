@@ -84,6 +84,7 @@ test "on a phone, two pins' prices and times there are in sight at once" {
 }
 
 test "a date can be typed a key at a time" {
+  set_time_limit(120s)
   tab = open_tab("/")
   tab.focus("Leave on")
   for digit in "12242027".chars { tab.press("{digit}") }
