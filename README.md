@@ -22,6 +22,8 @@ tried in Chromium.
    by its × has an Undo for ten seconds.
 5. Open **What more money buys** to see the pairs that no other beats on both price and time there,
    and what each adds to the one before. Choose one, or pin it.
+6. With both legs picked, open the **Itinerary** to see what the same flights cost a week earlier or
+   later, and to move there.
 
 Pins are kept in the browser. A third of a second after a change, the address has the search, the
 filters and the picks for its two cities, even those set aside. It has the steps' kind of hours and
@@ -59,7 +61,8 @@ two day boxes too. So you can reload, or send it on.
   before that date's field got the focus.
 - The timetable runs from 2020 to 2099, past days included, with today's daylight saving rules.
 - On a phone of 320 by 640 with no pins, the page opens with the first journey's times and price in
-  sight. On one that's 390 wide, two pins' prices and times there are in sight at once.
+  sight, unless a link brings the notice of a pick that's set aside. On one that's 390 wide, two pins'
+  prices and times there are in sight at once.
 
 ### What more money buys
 
@@ -143,6 +146,13 @@ claims are in site/src/rules, and stop where the views take their answers.
     beats your trip.
   - A search of a step's dates, with its journeys picked and the same filters, has exactly that trip
     at that price, with the same side first. That "Choose" makes that search is only tested.
+- **Another week has the same flight numbers, each seven days away,** with the timetable's times and
+  fares for those days.
+  - A search of its dates, with its journeys picked and the filters that it breaks lifted, has exactly
+    that trip at its price, with the same side first. That the button shows that price and makes that
+    search is only tested.
+  - A week is never refused if you could pick those flights by changing the dates, with no filters.
+  - **After moving a picked trip by a week, the way back is available, and gives that same trip.**
 
 ## What's checked as it runs
 
@@ -150,6 +160,9 @@ claims are in site/src/rules, and stop where the views take their answers.
   flight that's made, and the proof that a journey leaves on the search's day rests on that check.
 - That each flight joins two different airports and takes some time. The timetable is read as the
   page is built, so a mistake there stops the build.
+- That another week's return can be caught, its dates are in the timetable, and a search of them finds
+  both journeys. It's checked for every week before it's offered, and the proof that moving gives that
+  trip rests on that check.
 
 ## What's only tested
 
@@ -170,6 +183,11 @@ claims are in site/src/rules, and stop where the views take their answers.
 - The steps' chart and its "Best value", the mark on other dates, what you'd save and gain, and which
   of two pairs that tie in every way is shown. That the steps work by keyboard, and fit windows from
   320 pixels wide.
+- That a clock change makes a week unavailable just when it breaks a rule. It's compared with the brute
+  force at each of 2027's six changes, on one route for each.
+- The weeks' buttons: their dates, the focus, the keyboard, and that they change no pin.
+- What's in sight on a phone: the weeks' buttons, and with or without touch, the first journey and two
+  pins.
 
 Speed was measured by hand. The route with the most pairs is Boston to San Francisco, which has about
 23,000 with both day boxes ticked and no filters. Its steps open in 0.1 to 0.2 seconds.
