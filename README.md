@@ -190,7 +190,8 @@ claims are in site/src/rules, and stop where the views take their answers.
   pins.
 
 Speed was measured by hand. The route with the most pairs is Boston to San Francisco, which has about
-23,000 with both day boxes ticked and no filters. Its steps open in 0.1 to 0.2 seconds.
+23,000 with both day boxes ticked and no filters. Its steps open in 0.1 to 0.2 seconds. Its
+Itinerary opens in 0.1 seconds, and moving a week, which redraws both lists, takes 0.3 to 0.4.
 
 ## The code
 
