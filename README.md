@@ -104,55 +104,66 @@ two day boxes too. So you can reload, or send it on.
 ## What's proved
 
 These hold for any flights, filters and picks, short of numbers so large that they overflow. The
-claims are in site/src/rules, and stop where the views take their answers.
+claims are in site/src/rules. They all take three things on trust, which are only tested:
 
-- **Every lowest price belongs to a real pair,** and no pair that it could stand for costs less.
-  Both are among the journeys that were found. Finding them all is only tested.
-  - A row's price, and the bottom bar's, is that of a pair that passes the filters and keeps the
-    other side's pick. No journey that has such a pair is left out of its list, and the partner
-    that's marked is one of its cheapest.
-  - So is a nearby day's, given that day's journeys, and that day's list would have it. A day says
-    "none" just when it has no trips, and "drops pick" just when it has some but would set the
-    other side's pick aside.
-  - A suggestion's is that of a pair that passes the filters as it would leave them. None that would
-    help is left out, and none takes a trip away. That each lifts the filter it names is only tested.
-- A pair passes if it meets every filter, and only then. Its return can always be caught, and with
-  the dinner switch on, lands by 18:00. That switch never takes away a pair that does. A pair's
-  price follows the rule above, and is never negative or more than its fares.
-- Making room for a pinned trip lets it through, and lifts just the filters that it breaks.
-- A pick that stands is among the search's journeys, and has a pair. The first pick is kept whenever
-  that's so, and the second is too, unless it doesn't go with the first. No pick empties a list.
-- **No journey has a connection shorter than that airport's minimum,** or breaks the limits on
-  stops, waits and repeated airports. That's part of the `Journey` type, so it covers journeys from
-  saved pins and from links too. The limit on distance is only tested.
-- A search's journeys join its two cities. Those out leave on its first day, and those back land on
-  its last.
-- A wait is overnight if any minute of it is from 01:00 to 05:00, and only then, by the clock as it
-  stood on landing. That a clock change during the wait makes no difference is only tested.
-- A flight's two times have the offsets that its own two airports have at those instants. Working
-  out an airport's offset is only tested.
-- **Durations are exact to the minute,** given each time's offset from UTC. A duration is the
-  difference of the two local dates and clocks, less that of the offsets. A journey's is the sum of
-  its flights and waits, and the two journeys and the stay add up to the whole time away.
+- That the search finds every journey. So "lowest" and "unbeaten" mean among the journeys found.
+- Each flight's departure time and fare on a given day, and each airport's offset from UTC.
+- That the page shows what these rules answer, and that each button does what it says.
+
+### Prices and filters
+
+- **Every lowest price belongs to a real pair that passes the filters,** and no such pair costs less.
+  - A row's price is the lowest with that journey and your pick on the other side, and the partner
+    that's marked gives that price. No journey that has such a pair is left out of its list.
+  - The bottom bar's price is the lowest with your picks.
+  - A nearby day's price is the lowest that its list would have. It says "none" just when it has no
+    trips, and "drops pick" just when it has some but would set your other pick aside.
+  - A suggestion's price is the lowest once you've taken it, with nothing picked. Every suggestion
+    that would help is offered, and none takes a trip away. Which filters it lifts is only tested.
+- A pair's price follows the rule above, and is never negative or more than its fares.
+- A pair passes just when it meets every filter and its return can be caught.
+- Turning on the dinner switch leaves only pairs that land by 18:00, and takes away none that do.
+- When filters are lifted for a pin or another week, its trip gets through, and the filters that it
+  meets stay. But a range of hours counts as one filter, and the dinner switch is part of the
+  return's landing range. So a trip that lands outside that range turns the switch off, even if it's
+  home by dinner. REVIEWS.md lists that as a bug.
+- A pick stands only if it's one of the search's journeys and has a pair. Your first pick then always
+  stands, and so does your second if it goes with the first. No pick empties a list.
 - Sorting a list puts it in the order asked for, and loses no row.
-- **Every step is a real pair** that passes the filters and has the pick that's kept, on the days
-  that are allowed and within the timetable. Its price and time there are that pair's own. Counting
-  waking hours is only tested.
-  - No such pair, among the journeys that were found, beats a step, and each is equaled or beaten by
-    one. Of equal pairs, the step has the least traveling, and then is home soonest.
-  - Each step costs more than the one before and gives more time. What it adds is the difference,
-    and its dollars per extra hour are rounded up.
-  - A marked step beats your trip, and is the dearest that costs no more. If none is marked, no step
-    beats your trip.
-  - A search of a step's dates, with its journeys picked and the same filters, has exactly that trip
-    at that price, with the same side first. That "Choose" makes that search is only tested.
-- **Another week has the same flight numbers, each seven days away,** with the timetable's times and
-  fares for those days.
-  - A search of its dates, with its journeys picked and the filters that it breaks lifted, has exactly
-    that trip at its price, with the same side first. That the button shows that price and makes that
-    search is only tested.
-  - A week is never refused if you could pick those flights by changing the dates, with no filters.
-  - **After moving a picked trip by a week, the way back is available, and gives that same trip.**
+
+### Journeys and times
+
+- **No journey has a connection shorter than that airport's minimum,** or breaks the limits on
+  stops, waits and repeated airports. That covers journeys from saved pins and from links too. The
+  limit on distance is only tested.
+- A search's journeys join its two cities. Those out leave on its first day, which rests on a check
+  below, and those back land on its last.
+- A wait is overnight just when some minute of it is from 01:00 to 05:00, by the clock as it stood on
+  landing. That a clock change during the wait makes no difference is only tested.
+- A flight's takeoff and landing are each on their own airport's clock.
+- **Durations are exact to the minute,** across time zones and midnight. A journey's is the sum of its
+  flights and waits, and the two journeys and the stay add up to the whole time away.
+
+### The steps
+
+- **Every step is a real pair** that passes the filters and has the pick that you keep, on days that
+  you allow and the timetable has. Its price and time there are that pair's own. Counting waking
+  hours is only tested.
+- No such pair beats a step, and each is equaled or beaten by one. Of equal pairs, the step has the
+  least traveling, and then is home soonest.
+- Each step costs more than the one before and gives more time. What it adds is the difference, and
+  its dollars per extra hour are rounded up.
+- A marked step beats your trip, and is the dearest that costs no more. If none is marked, no step
+  beats your trip.
+- Choosing a step gives exactly that trip at that price, with the same filters and the same side first.
+
+### The weeks
+
+- **Another week has the timetable's flights of the same numbers, each seven days away.**
+- Moving there gives exactly that trip at its price, with the same side first. That rests on a check
+  below.
+- A week is never refused if you could pick those flights by changing the dates, with no filters.
+- **After moving a picked trip by a week, the way back is available, and gives that same trip.**
 
 ## What's checked as it runs
 
