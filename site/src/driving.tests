@@ -29,3 +29,19 @@ pub const january =
 
 pub const early_lark = "Fri 06:25 → Fri 11:26"
 pub const sunday_lark = "Sun 05:45 → Sun 16:12"
+
+// The same search with the dinner switch off.
+pub const january_at_any_hour = "/?trip=bos.sfo.2027-01-15.2027-01-17"
+
+// The ids of three of its trips, which are home at 05:47, 16:12 and 22:27.
+pub const trip_385 = "811.20833-822.20833_832.20834-803.20834"
+pub const trip_431 = "810.20833-821.20833_830.20835-801.20835"
+pub const trip_407 = "812.20833-821.20834_831.20835-802.20835"
+
+pub fn store_pins(tab: BrowserTab, ids: [Text]) {
+  tab.store(:local, "pins", "\{\"ids\": [{ids.map(id => "\"{id}\"").join(", ")}]}")
+}
+
+// What each slider that she has moved says, such as "by 18:00", in the panel's order.
+pub fn hours_set(tab: BrowserTab) -> List<Text> { tab.texts(css(".reading .set")) }
+pub fn wants_dinner(tab: BrowserTab) -> Bool { tab.is_checked(css(".dinner input")) }

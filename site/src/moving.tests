@@ -1,5 +1,5 @@
 import test_tabs { BrowserTab, css, open_tab, role, wait }
-import ./driving { choose, early_lark, january, picked, sunday_lark }
+import ./driving { choose, early_lark, hours_set, january, picked, sunday_lark, wants_dinner }
 
 with test_tabs
 
@@ -59,6 +59,22 @@ test "a week that's over her budget is offered, and lifts only that" {
   expect tab.is_visible("The filters that ruled that trip out have been lifted.")
   expect tab.value("Most to pay, in $") == ""
   expect tab.is_checked(css(".dinner input")) and tab.value("Least hours there") == "24"
+}
+
+test "a week that lands before her range, as the clocks go back, leaves her home by dinner" {
+  set_time_limit(120s)
+  tab = open_tab(
+    "/?trip=bos.sfo.2027-10-29.2027-10-31&filters=0-1440.0-1440.0-1440.300-1080.any.n.n.24.any"
+  )
+  choose(tab, "outbound", "Fri 11:45 → Fri 16:56")
+  choose(tab, "inbound", "Sat 19:30 → Sun 05:47")
+  expect total(tab) == "Round trip $391"
+
+  tab.click("Itinerary")
+  tab.click(later)
+  expect dates(tab) == "2027-11-05 to 2027-11-07" and total(tab) == "Round trip $383"
+  expect picked(tab) == ["Fri 11:45 → Fri 16:56", "Sat 19:30 → Sun 04:47"]
+  expect hours_set(tab) == ["by 18:00", "at least 24h"] and wants_dinner(tab)
 }
 
 test "moving a week changes no pin, and the pin leads back" {

@@ -1,6 +1,9 @@
 import random
 import test_tabs { BrowserTab, css, in_row, open_tab }
-import ./driving { choose, evening_nonstop, picked, red_eye, sunday_nonstop }
+import ./driving {
+  choose, evening_nonstop, january_at_any_hour, picked, red_eye, store_pins, sunday_nonstop,
+  trip_385, trip_407, trip_431, wants_dinner,
+}
 
 with test_tabs
 
@@ -102,6 +105,22 @@ test "showing a pin that's over the budget leaves her home by dinner" {
   tab.type("Most to pay, in $", "500")
   tab.click(css(".pin .show"))
   expect tab.value("Most to pay, in $") == "" and tab.is_checked(css(".dinner input"))
+}
+
+test "a pin outside her landing range turns the dinner switch off only if it misses dinner" {
+  set_time_limit(120s)
+  (range, price, landing, is_on) = each(
+    ("480-1080", "$385", "Land at BOS by 18:00", true),
+    ("0-720", "$431", "Land at BOS by 18:00", true),
+    ("480-1080", "$431", "Land at BOS 08:00 to 18:00", true),
+    ("480-1080", "$407", "Land at BOS any time", false),
+    ("840-1200", "$385", "Land at BOS any time", false),
+  )
+  tab = open_tab("{january_at_any_hour}&filters=0-1440.0-1440.0-1440.{range}.any.n.n.24.any")
+  store_pins(tab, [trip_385, trip_431, trip_407])
+  tab.click(css(".pin .show", showing: price))
+  expect tab.texts(css("p.reading"))[3..] == [landing, "Time there at least 24h"]
+  expect wants_dinner(tab) == is_on and tab.texts(css(".total")) == ["Round trip {price}"]
 }
 
 test "two tabs share their pins, and neither undoes the other's change" {
