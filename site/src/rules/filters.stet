@@ -101,6 +101,10 @@ pub fn Filters.with_home_by_dinner(self, is_wanted: Bool) -> Filters {
 }
 
 pub fn Filters.lifted_for(self, trip: Trip) -> Filters {
+  // Only a trip that misses dinner turns the switch off, and none turns it on.
+  spec keeps_dinner = @is_home_by_dinner() and trip.inbound.lands().minute_of_day() <= 1080
+  claim result.is_home_by_dinner() == keeps_dinner
+
   // The trip gets through. A filter that it breaks is lifted, and every other stays as she set it.
   claim if trip.can_be_flown() { result.allow(trip) }
   claim every which: Filter {
