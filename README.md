@@ -52,6 +52,8 @@ two day boxes too. So you can reload, or send it on.
 - When nothing fits, each suggestion lifts one filter, and is priced with nothing picked. If it would
   bring back picks that cost more, it gives their price too.
 - Clicking a pin replaces your search and picks with its own, and lifts the filters that it breaks.
+- With the dinner switch on, a pin or a week that lands outside your range but by 18:00 makes that
+  range "by 18:00", and the switch stays on. One that lands later clears the range and the switch.
 - Pins don't show their year, and stay once they're past, so pins from two years can have the same
   dates.
 - A saved pin or a link's pick that breaks these rules for journeys is passed over. So is a pin that
@@ -124,9 +126,8 @@ claims are in site/src/rules. They all take three things on trust, which are onl
 - A pair passes just when it meets every filter and its return can be caught.
 - Turning on the dinner switch leaves only pairs that land by 18:00, and takes away none that do.
 - When filters are lifted for a pin or another week, its trip gets through, and the filters that it
-  meets stay. But a range of hours counts as one filter, and the dinner switch is part of the
-  return's landing range. So a trip that lands outside that range turns the switch off, even if it's
-  home by dinner. REVIEWS.md lists that as a bug.
+  meets stay. A range of hours counts as one filter. **A trip that lands by 18:00 never turns the
+  dinner switch off,** and if it breaks the range for landing, that becomes "by 18:00".
 - A pick stands only if it's one of the search's journeys and has a pair. Your first pick then always
   stands, and so does your second if it goes with the first. No pick empties a list.
 - Sorting a list puts it in the order asked for, and loses no row.

@@ -75,6 +75,7 @@ spec fn Filters.suits(self, journey: Journey, hours: LegHours) -> Bool {
 }
 
 pub const dinner_time = 18 * hour
+const by_dinner = Hours { latest: dinner_time }
 
 pub fn Filters.is_home_by_dinner(self) -> Bool { @inbound.lands.latest <= dinner_time }
 
@@ -105,17 +106,24 @@ pub fn Filters.lifted_for(self, trip: Trip) -> Filters {
   spec keeps_dinner = @is_home_by_dinner() and trip.inbound.lands().minute_of_day() <= 1080
   claim result.is_home_by_dinner() == keeps_dinner
 
-  // The trip gets through. A filter that it breaks is lifted, and every other stays as she set it.
+  // The trip gets through. A filter that it breaks is lifted, as far as dinner if that's kept, and
+  // every other stays as she set it.
   claim if trip.can_be_flown() { result.allow(trip) }
+  spec dinner_alone = Filters { inbound: LegHours { lands: Hours { latest: 1080 } } }
   claim every which: Filter {
+    stops_at_dinner = keeps_dinner and which == :lands(:inbound)
+    lifted = if stops_at_dinner { dinner_alone } else { Filters {} }
     if trip.can_be_flown() {
-      result.only(which) == if @only(which).allow(trip) { @only(which) } else { Filters {} }
+      result.only(which) == if @only(which).allow(trip) { @only(which) } else { lifted }
     }
   }
 
   var kept = self
   kept.outbound.lift_for(trip.outbound)
   kept.inbound.lift_for(trip.inbound)
+  if @is_home_by_dinner() and by_dinner.has(trip.inbound.lands()) and not kept.is_home_by_dinner() {
+    kept.inbound.lands = by_dinner
+  }
 
   stops = max(trip.outbound.stops(), trip.inbound.stops())
   if @max_stops is some(most) and stops > most { kept.max_stops = none }
