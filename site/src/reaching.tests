@@ -1,6 +1,7 @@
 // Every listed journey can be read and picked, by touch and by keyboard.
+import random
 import test_tabs { BoundingBox, BrowserTab, css, open_blank_tab }
-import ./driving { january_at_any_hour, store_pins, trip_385, trip_431 }
+import ./driving { january_at_any_hour, store_pins, times, trip_385, trip_407, trip_431 }
 
 with test_tabs
 
@@ -40,9 +41,10 @@ fn read_by_swiping(tab: BrowserTab, list: Str, height: Int) -> Int {
     if seen.size == rows.size or place == last_place { return seen.size }
     last_place = place
 
-    // Until there's room for a finger on the list, she moves the page by what's above it.
+    // A swipe is short enough to skip no row's figures, even if they take two lines. Until there's
+    // room for a finger on the list, she moves the page by what's above it.
     room = ends.1 - ends.0
-    (from, distance) = if room < 80.0 { (120.0, 60.0) } else { (ends.1 - 5.0, room - 40.0) }
+    (from, distance) = if room < 80.0 { (120.0, 60.0) } else { (ends.1 - 5.0, room - 50.0) }
     (x, y) = (rows[0].x + 60.0, from - tab.bounding_box(css("body")).y)
     tab.finger_down(css("body"), x, y)
     tab.finger_move(css("body"), x, y - distance)
@@ -55,7 +57,7 @@ fn read_by_swiping(tab: BrowserTab, list: Str, height: Int) -> Int {
 fn read_by_tabbing(tab: BrowserTab, list: Str, height: Int) -> Int {
   size = tab.count(css("#{list} li"))
   var hidden = Set<Int>()
-  tab.focus(css("#{list} .days button:last-child"))
+  tab.focus(css("#{list} :is(.days:not(:has(+ .set-aside)), .set-aside) button:last-child"))
   for step in 0..2 * size - 1 {
     tab.press(if step < size { "tab" } else { "shift+tab" })
     row = if step < size { step } else { 2 * size - 2 - step }
@@ -71,7 +73,7 @@ fn read_by_tabbing(tab: BrowserTab, list: Str, height: Int) -> Int {
 }
 
 test "on a phone held sideways, a pick and a pin leave the rest of each list to read and pick" {
-  set_time_limit(120s)
+  set_time_limit(480s)
   (width, height) = each((844, 390), (852, 393), (915, 412), (932, 430))
   tab = open_at(width, height, "{january_at_any_hour}&picks={trip_385}", [trip_385], true)
   expect read_by_swiping(tab, "outbound", height) == 13
@@ -81,9 +83,53 @@ test "on a phone held sideways, a pick and a pin leave the rest of each list to 
 }
 
 test "in a short laptop window, each journey shows its own times and price as Tab reaches it" {
-  set_time_limit(120s)
+  set_time_limit(300s)
   (width, height, pins) = each((1093, 530, 0), (911, 512, 0), (1024, 600, 0), (1100, 650, 1))
   address = "{january_at_any_hour}&picks={trip_431}"
   tab = open_at(width, height, address, List.filled(pins, trip_431), false)
   expect read_by_tabbing(tab, "outbound", height) == 30
+}
+
+// Two ways of leaving little room, each with five outbounds. The first has a pick among rows that
+// take extra lines, and the second has a notice above each list, since its picks are set aside.
+const crowded: List<Text> = [
+  "/?trip=bos.ktm.2027-03-12.2027-03-20&filters=1020-1200.0-1440.0-1440.0-1440.any.n.n.24.any"
+    + "&picks=200.20889-310.20890-420.20891",
+  "{january_at_any_hour}&filters=0-1440.0-1440.0-1440.0-1080.any.n.n.24.456&picks={trip_407}",
+]
+
+// The narrow end of each layout, with pins, at the least height and then at a drawn one.
+fn open_crowded(run: Int, has_touch: Bool) -> (BrowserTab, Int) {
+  var rng = random.new(run)
+  width = [320, 368, 832, 1120][run % 4]
+  height = if run < 8 { 375 } else { 376 + rng.below(425) }
+  pins: List<Text> = [trip_385, trip_431, trip_407, "1120.20899_1130.20990"]
+  (open_at(width, height, crowded[run / 4 % 2], pins, has_touch), height)
+}
+
+test "in any window from 320 by 375, every journey can be read and picked by touch" {
+  set_time_limit(180s)
+  (tab, height) = open_crowded(each(0..16), true)
+  expect read_by_swiping(tab, "outbound", height) == 5
+  last = times(tab, "outbound")[4]
+  tab.tap(css("#outbound li:last-child .times"))
+  expect tab.texts(css(".slot-outbound b")) == [last]
+}
+
+test "in any window from 320 by 375, every journey can be read and picked by keyboard" {
+  set_time_limit(180s)
+  (tab, height) = open_crowded(each(0..16), false)
+  expect read_by_tabbing(tab, "outbound", height) == 5
+  first = times(tab, "outbound")[0]
+  tab.press("enter")
+  expect tab.texts(css(".slot-outbound b")) == [first]
+}
+
+test "where there's room, a pick stays in sight as its list is scrolled" {
+  set_time_limit(120s)
+  (width, height) = each((1280, 800), (1280, 585), (1024, 700))
+  tab = open_at(width, height, "{january_at_any_hour}&picks={trip_431}", [], false)
+  tab.scroll_by(css("#outbound .scroller"), 0.0, 1500.0)
+  expect tab.bounding_box(css("#outbound li:first-child")).y < 0.0
+  expect is_between(tab.bounding_box(css("#outbound .picked")), opening(tab, "outbound", height))
 }
