@@ -65,6 +65,11 @@ two day boxes too. So you can reload, or send it on.
 - On a phone of 320 by 640 with no pins, the page opens with the first journey's times and price in
   sight, unless a link brings the notice of a pick that's set aside. On one that's 390 wide, two pins'
   prices and times there are in sight at once.
+- In a window at least 320 wide and 375 high, whatever is picked or pinned, every listed journey can
+  be read and picked, by touch and by keyboard. With the lists side by side, a pick or a marked
+  partner stays in sight as its list scrolls, unless that list has room for fewer than about three
+  rows. With one list in a window under 448 high, the rulers scroll away, and under 368 wide so do the
+  tabs.
 
 ### What more money buys
 
@@ -192,6 +197,8 @@ claims are in site/src/rules. They all take three things on trust, which are onl
   set aside, and draws, saves and writes in its address what they answer. Page tests read its figures
   back, and compare most of them with ones that were worked out separately.
 - That the row with the focus is in sight, and that words fit their boxes, at five sizes of window.
+- That every journey can be read and picked, by swiping and by Tab. That's tried on phones held
+  sideways, in short laptop windows, and at four widths from 320, at 375 high and at drawn heights.
 - The steps' chart and its "Best value", the mark on other dates, what you'd save and gain, and which
   of two pairs that tie in every way is shown. That the steps work by keyboard, and fit windows from
   320 pixels wide.

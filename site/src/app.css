@@ -1,5 +1,6 @@
-/* The page fills the window, so that each list scrolls by itself and both stay in sight. */
-.app { display: grid; grid-template: auto minmax(0, 1fr) auto / minmax(0, 1fr); height: 100dvh; min-height: 36rem; }
+/* The page fills the window, so that each list scrolls by itself and both stay in sight. It grows
+   past the window if the lists would otherwise have no room. */
+.app { display: grid; grid-template: auto 1fr auto / minmax(0, 1fr); min-height: max(100dvh, 36rem); }
 
 .masthead {
   display: flex;
@@ -27,6 +28,8 @@ main { display: flex; gap: 1rem; padding: 0.85rem 1.25rem; }
   width: 15.5rem;
   margin: -0.25rem;
   padding: 0.25rem;
+  /* The filters scroll, and don't make the page grow. */
+  contain: size;
   overflow-y: auto;
   scrollbar-width: thin;
 }
@@ -50,7 +53,7 @@ main { display: flex; gap: 1rem; padding: 0.85rem 1.25rem; }
 @media (width < 70rem) {
   aside { display: none; }
   main { display: grid; grid-template: auto minmax(0, 1fr) / auto 1fr; gap: 0.5rem; padding-top: 0.5rem; }
-  .controls { display: flex; gap: 0.5rem; width: auto; overflow: visible; }
+  .controls { display: flex; gap: 0.5rem; width: auto; contain: none; overflow: visible; }
   .toolbar { display: flex; }
   .lists { grid-column: 1 / -1; }
 }
@@ -61,7 +64,7 @@ main { display: flex; gap: 1rem; padding: 0.85rem 1.25rem; }
 
 /* A phone shows one list at a time, and the whole page scrolls. */
 @media (width < 52rem) {
-  .app { grid-template-rows: auto 1fr auto; height: auto; min-height: 100dvh; }
+  .app { min-height: 100dvh; }
   .masthead { padding-inline: 0.75rem; }
   main { display: flex; flex-direction: column; gap: 0; padding: 0.5rem 0.5rem 0.85rem; }
   .controls > :global(*) { flex: auto; }
@@ -69,13 +72,19 @@ main { display: flex; gap: 1rem; padding: 0.85rem 1.25rem; }
   .lists { grid-template-columns: minmax(0, 1fr); }
   .front-outbound :global(#inbound), .front-inbound :global(#outbound) { display: none; }
   /* This keeps whatever has the focus clear of the toolbar, the rulers and the dock. */
-  .lists :global(:is(button, select)) { scroll-margin-block: 6.25rem 10rem; }
+  .lists :global(:is(button, select)) { scroll-margin-block: 6.25rem 12rem; }
   .dock { position: sticky; bottom: 0; z-index: 5; background: var(--paper); }
 }
 
-/* The pins take more lines here, which makes the dock taller. */
-@media (width < 40rem) {
-  .lists :global(:is(button, select)) { scroll-margin-block-end: 12rem; }
+/* In a short window the rulers scroll away, which leaves room for a row above the dock. */
+@media (width < 52rem) and (height < 28rem) {
+  .lists :global(.rulers) { position: static; }
+  .lists :global(:is(button, select)) { scroll-margin-block-start: var(--toolbar-height); }
+}
+
+/* So does the toolbar where the rows and the dock are at their tallest. */
+@media (width < 23rem) and (height < 28rem) {
+  .toolbar { position: static; }
 }
 
 /* The smallest phones give up some room here, so that the first journey is in sight. */

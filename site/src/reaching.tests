@@ -133,3 +133,10 @@ test "where there's room, a pick stays in sight as its list is scrolled" {
   expect tab.bounding_box(css("#outbound li:first-child")).y < 0.0
   expect is_between(tab.bounding_box(css("#outbound .picked")), opening(tab, "outbound", height))
 }
+
+test "the shortest list has room under its rulers for a row with three lines of notes" {
+  set_time_limit(180s)
+  tab = open_at(832, 576, "/?trip=bos.syd.2027-03-22.2099-03-31", [trip_385], true)
+  expect read_by_tabbing(tab, "outbound", 576) == tab.count(css("#outbound li"))
+  expect tab.bounding_boxes(css("#outbound li")).any(it => it.height > 110.0)
+}

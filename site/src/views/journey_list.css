@@ -38,9 +38,17 @@ select { grid-area: 1 / 2 / 3; font-size: 0.82rem; }
   flex: 1;
   min-height: 0.5rem;
   overflow-y: auto;
-  /* This keeps the row that has the focus clear of the rulers and of a picked row. */
-  scroll-padding-block: 8rem 5rem;
+  scroll-padding-block-start: var(--rulers-height);
   scrollbar-width: thin;
+}
+
+/* There's always room for the rulers and the tallest row, and more where the page has to scroll anyway. */
+@media (width >= 52rem) {
+  .scroller:has(ul) { container: rows / size; min-height: 10rem; }
+
+  @media (height < 36rem) {
+    .scroller:has(ul) { min-height: 12.5rem; }
+  }
 }
 
 .rulers {

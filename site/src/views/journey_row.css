@@ -10,21 +10,25 @@ li {
 
 li:hover { --row-background: var(--muted); }
 
-/* A pick stays in sight, however far its list is scrolled or reordered. */
 li.picked {
-  position: sticky;
-  inset-block: var(--rulers-height) 0;
-  z-index: 2;
   --row-background: var(--selected);
   box-shadow: inset 4px 0 var(--primary), 0 0 10px #0002;
 }
 
 li.partner {
   --row-background: var(--success-soft);
-  position: sticky;
-  inset-block: var(--rulers-height) 0;
-  z-index: 1;
   box-shadow: inset 4px 0 var(--success-mark), 0 0 10px #0002;
+}
+
+/* A pick or a partner stays in sight however far its list is scrolled or reordered, but only in a
+   list that has room for another row beside it. A list never has both. */
+@container rows (height >= 17rem) {
+  li.picked, li.partner { position: sticky; inset-block: var(--rulers-height) 0; z-index: 1; }
+
+  /* The row that has the focus stops clear of a pick. A partner may come later, so it goes behind. */
+  .journey { scroll-margin-block: 0 5rem; }
+  .picked ~ li .journey { scroll-margin-block: 7.25rem 0; }
+  li:not(.picked):has(:focus-visible) { position: relative; z-index: 2; }
 }
 
 .match { overflow: hidden; font-size: 0.72rem; font-weight: 700; text-overflow: ellipsis; color: var(--success); }
@@ -82,7 +86,6 @@ small { font-size: 0.75rem; font-weight: 400; color: var(--muted-foreground); }
 .saving { font-weight: 700; color: var(--success); }
 
 @media (width < 52rem) {
-  li.picked, li.partner { position: static; }
   .match { display: none; }
   .headline { flex-wrap: wrap; gap: 0 0.4rem; }
   .times b, .price { font-size: 0.95rem; }
