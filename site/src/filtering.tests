@@ -1,5 +1,8 @@
-import test_tabs { css, open_tab }
-import ./driving { choose, evening_nonstop, picked, red_eye, sunday_nonstop, tally }
+import test_tabs { BrowserTab, css, open_tab }
+import ./driving {
+  choose, evening_nonstop, hours_set, january_at_any_hour, picked, red_eye, sunday_nonstop, tally,
+  wants_dinner,
+}
 
 with test_tabs
 
@@ -91,6 +94,47 @@ test "when nothing fits, each way out has the price that it leads to" {
     == ["Allow more stops, from $371", "Pay more, from $450"]
   tab.click("Pay more, from $450")
   expect tab.texts(css(".total")) == ["Trips from $450"] and tab.count(css(".no-trips")) == 0
+}
+
+fn suggestions(tab: BrowserTab) -> List<Text> { tab.texts(css(".no-trips button")) }
+
+fn list_sizes(tab: BrowserTab) -> (Int, Int) {
+  (tab.count(css("#outbound li")), tab.count(css("#inbound li")))
+}
+
+test "when her hours for the return leave nothing, there's a way out that keeps dinner" {
+  set_time_limit(120s)
+  lands = each("0-1080", "480-720")
+  tab = open_tab("{january_at_any_hour}&filters=0-1440.0-1440.60-120.{lands}.any.n.n.24.any")
+  expect suggestions(tab)
+    == ["Fly home at any time before dinner, from $385", "Fly home at any time, from $385"]
+
+  tab.click("Fly home at any time before dinner, from $385")
+  expect wants_dinner(tab) and hours_set(tab) == ["by 18:00", "at least 24h"]
+  expect list_sizes(tab) == (30, 33)
+}
+
+test "keeping dinner is offered by its price, and only if the switch is on and it finds a trip" {
+  set_time_limit(120s)
+  (filters, offered) = each(
+    (
+      "1080-1440.0-1440.60-120.0-1080.any.n.n.24",
+      "Fly home at any time, from $407; Fly home at any time before dinner, from $431",
+    ),
+    (
+      "0-1440.0-1440.0-1440.0-1080.any.n.n.48",
+      "Accept less time there, from $353; Fly home at any time, from $443",
+    ),
+    ("0-1440.0-1440.60-120.0-1440.any.n.n.24", "Fly home at any time, from $385"),
+  )
+  tab = open_tab("{january_at_any_hour}&filters={filters}.any")
+  expect suggestions(tab).join("; ") == offered
+}
+
+test "the filters' button counts the return's hours once, dinner and all" {
+  tab = open_tab("{january_at_any_hour}&filters=0-1440.0-1440.60-120.0-1080.any.n.n.24.any")
+  tab.resize(390, 800)
+  expect tab.is_visible("Filters (2)")
 }
 
 test "a way out has the lowest price that it allows, even if dearer picks were set aside" {
