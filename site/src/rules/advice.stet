@@ -42,6 +42,21 @@ pub fn ways_out(choices: Choices, filters: Filters) -> List<(Concession, Int)> {
     if would_help(concession, choices, filters) { result.any(way => way.0 == concession) }
   }
 
+  // She never has to give up dinner to get a trip that's home in time for it.
+  claim every concession: Concession {
+    every outbound in choices.outbound {
+      every inbound in choices.inbound {
+        trip = Trip { outbound, inbound }
+        is_gained = concession.apply(filters).allow(trip) and not filters.allow(trip)
+        if is_gained and filters.is_home_by_dinner() and inbound.lands().minute_of_day() <= 1080 {
+          result.any(
+            way => way.0.apply(filters).is_home_by_dinner() and way.0.apply(filters).allow(trip)
+          )
+        }
+      }
+    }
+  }
+
   claim every way in result { way.0.apply(filters) != filters }
   claim every i in 1..result.size { result[i - 1].1 <= result[i].1 }
 
