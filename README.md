@@ -49,8 +49,12 @@ two day boxes too. So you can reload, or send it on.
 - A nearby day shows the lowest price that its list would have, with any pick that it would bring
   back. It says "drops pick" instead if it would set aside your pick on the other side, and "none"
   if no trip passes the filters then.
-- When nothing fits, each suggestion lifts one filter, and is priced with nothing picked. If it would
-  bring back picks that cost more, it gives their price too.
+- When nothing fits, each suggestion lifts one filter, or a leg's two ranges of hours together. It's
+  priced with nothing picked. If it would bring back picks that cost more, it gives their price too.
+- "Fly home at any time" turns the dinner switch off. So while that's on, "Fly home at any time before
+  dinner" is suggested too, if it finds a trip. It clears the return's range for leaving, and makes its
+  landing "by 18:00". Suggestions are listed cheapest first, and at the same price it's the earlier of
+  those two.
 - Clicking a pin replaces your search and picks with its own, and lifts the filters that it breaks.
 - With the dinner switch on, a pin or a week that lands outside your range but by 18:00 makes that
   range "by 18:00", and the switch stays on. One that lands later clears the range and the switch.
@@ -127,6 +131,9 @@ claims are in site/src/rules. They all take three things on trust, which are onl
     trips, and "drops pick" just when it has some but would set your other pick aside.
   - A suggestion's price is the lowest once you've taken it, with nothing picked. Every suggestion
     that would help is offered, and none takes a trip away. Which filters it lifts is only tested.
+  - With the dinner switch on, if a suggestion would gain you a trip that lands by 18:00, there's one
+    that gains it and leaves the switch on. At the same price, "Fly home at any time before dinner"
+    comes before "Fly home at any time".
 - A pair's price follows the rule above, and is never negative or more than its fares.
 - A pair passes just when it meets every filter and its return can be caught.
 - Turning on the dinner switch leaves only pairs that land by 18:00, and takes away none that do.

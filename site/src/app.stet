@@ -6,7 +6,7 @@ import widgets/toasts { ToastList }
 import widgets/tooltips { Tooltips }
 import ./finder
 import ./pins
-import ./rules/advice { Concession }
+import ./rules/advice { filters_in_use }
 import ./rules/trips { Side }
 import ./views/filter_panel { DinnerSwitch, FilterPanel }
 import ./views/journey_list { JourneyList }
@@ -87,7 +87,7 @@ view Lists() {
 view FilterButton() {
   var is_open = false
 
-  live in_use = Concession.all.count(it => it.apply(finder.filters) != finder.filters)
+  live in_use = filters_in_use(finder.filters)
 
   <button on.click={@is_open = true}>
     <Icon name={icons.sliders_horizontal}/>"Filters ({@in_use})"

@@ -1,18 +1,19 @@
 // What would happen if the traveler changed one thing.
-import ./filters { Filters, LegHours }
+import ./filters { Filters, LegHours, by_dinner }
 import ./journeys { Journey }
 import ./offers { Choices, lowest_price }
 import ./picks { Board, Picks }
 import ./trips { Side, Trip, pair }
 
-pub table Concession | label: Str {
-  outbound_hours     | "Fly out at any time"
-  inbound_hours      | "Fly home at any time"
-  stops              | "Allow more stops"
-  overnight          | "Allow overnight waits"
-  airline            | "Mix airlines"
-  stay               | "Accept less time there"
-  budget             | "Pay more"
+pub table Concession  | label: Str {
+  outbound_hours      | "Fly out at any time"
+  hours_before_dinner | "Fly home at any time before dinner"
+  inbound_hours       | "Fly home at any time"
+  stops               | "Allow more stops"
+  overnight           | "Allow overnight waits"
+  airline             | "Mix airlines"
+  stay                | "Accept less time there"
+  budget              | "Pay more"
 }
 
 pub fn Concession.apply(self, filters: Filters) -> Filters {
@@ -23,6 +24,8 @@ pub fn Concession.apply(self, filters: Filters) -> Filters {
 
   match self {
     :outbound_hours => Filters { ..filters, outbound: LegHours {} }
+    :hours_before_dinner if not filters.is_home_by_dinner() => filters
+    :hours_before_dinner => Filters { ..filters, inbound: LegHours { lands: by_dinner } }
     :inbound_hours => Filters { ..filters, inbound: LegHours {} }
     :stops => Filters { ..filters, max_stops: none }
     :overnight => Filters { ..filters, avoids_overnight: false }
@@ -30,6 +33,11 @@ pub fn Concession.apply(self, filters: Filters) -> Filters {
     :stay => Filters { ..filters, min_hours_there: 0 }
     :budget => Filters { ..filters, budget: none }
   }
+}
+
+// How many filters she has set. A leg's hours count once, though the return's have two concessions.
+pub fn filters_in_use(filters: Filters) -> Int {
+  Concession.all.count(it => it != :hours_before_dinner and it.apply(filters) != filters)
 }
 
 // The concessions that would each make a trip possible, with its lowest price, cheapest first.
@@ -60,6 +68,15 @@ pub fn ways_out(choices: Choices, filters: Filters) -> List<(Concession, Int)> {
   claim every way in result { way.0.apply(filters) != filters }
   claim every i in 1..result.size { result[i - 1].1 <= result[i].1 }
 
+  // At the same price, keeping dinner comes before giving it up.
+  claim every later in 0..result.size {
+    every earlier in 0..later {
+      if result[earlier].0 == :inbound_hours and result[later].0 == :hours_before_dinner {
+        result[earlier].1 < result[later].1
+      }
+    }
+  }
+
   var ways = List<(Concession, Int)>()
   for at, concession in Concession.all {
     invariant every way in ways { is_lowest_price(way.1, choices, way.0.apply(filters)) }
@@ -73,7 +90,7 @@ pub fn ways_out(choices: Choices, filters: Filters) -> List<(Concession, Int)> {
     }
   }
 
-  ways.sorted_by(way => way.1)
+  ways.sorted_by(way => (way.1, Int(way.0)))
 }
 
 // The least that a trip can cost with nothing picked.

@@ -12,7 +12,7 @@ test "each concession lifts the filter that it names" {
     ),
     (
       Concession.inbound_hours,
-      Filters { inbound: LegHours { leaves: small_hours, lands: small_hours } },
+      Filters { inbound: LegHours { leaves: small_hours, lands: Hours { earliest: 1200 } } },
     ),
     (Concession.stops, Filters { max_stops: 0 }),
     (Concession.overnight, Filters { avoids_overnight: true }),
@@ -22,6 +22,23 @@ test "each concession lifts the filter that it names" {
   )
   expect ways_out(choices, strict) == [(concession, 440)]
   expect concession.apply(strict) == Filters {}
+}
+
+test "with the dinner switch on, the return's hours can be lifted as far as dinner, or altogether" {
+  // The only return lands at 18:00 exactly.
+  choices = Choices { outbound: [overnight_out], inbound: [morning_back] }
+  small_hours = Hours { latest: 60 }
+  strict = Filters { inbound: LegHours { leaves: small_hours, lands: small_hours } }
+  expect ways_out(choices, strict) == [(:hours_before_dinner, 440), (:inbound_hours, 440)]
+  expect Concession.inbound_hours.apply(strict) == Filters {}
+}
+
+test "keeping dinner changes just the return's hours, and nothing if the switch is off" (
+  filters: Filters,
+) {
+  kept = Filters { ..filters, inbound: LegHours { lands: Hours { earliest: 0, latest: 1080 } } }
+  expect Concession.hours_before_dinner.apply(filters)
+    == if filters.inbound.lands.latest <= 1080 { kept } else { filters }
 }
 
 // The morning return costs $468 with the morning flight out, and $530 with the evening one.

@@ -75,7 +75,7 @@ spec fn Filters.suits(self, journey: Journey, hours: LegHours) -> Bool {
 }
 
 pub const dinner_time = 18 * hour
-const by_dinner = Hours { latest: dinner_time }
+pub const by_dinner = Hours { latest: dinner_time }
 
 pub fn Filters.is_home_by_dinner(self) -> Bool { @inbound.lands.latest <= dinner_time }
 
