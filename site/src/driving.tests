@@ -12,6 +12,10 @@ pub fn times(tab: BrowserTab, list: Str) -> List<Text> { tab.texts(css("#{list} 
 pub fn prices(tab: BrowserTab, list: Str) -> List<Text> { tab.texts(css("#{list} .price")) }
 pub fn picked(tab: BrowserTab) -> List<Text> { tab.texts(css(".picked .times")) }
 
+pub fn list_sizes(tab: BrowserTab) -> (Int, Int) {
+  (tab.count(css("#outbound li")), tab.count(css("#inbound li")))
+}
+
 // How many rows a list has, and the sum of their prices, which one wrong price would change.
 pub fn tally(tab: BrowserTab, list: Str) -> (Int, Int) {
   amounts = prices(tab, list).filter_map(text => text.cut('$').1?.replace(",", "").to_int())
