@@ -1,3 +1,4 @@
+import random
 import test_tabs { BrowserTab, css, open_tab, wait }
 import ./driving { january_at_any_hour, list_sizes }
 
@@ -42,4 +43,57 @@ test "a slip leaves the most to pay as it was, and she's told until she mends it
 
   tab.type(field, "")
   expect not tab.is_visible(message) and list_sizes(tab) == (60, 55)
+}
+
+// Each slip begins as an amount that's understood, or ends as one.
+fn slips(n: Int) -> List<Text> {
+  ["{n}o", "{n},5", "{n}.999", "{n} 0", "{n}$", "-{n}", "about {n}"]
+}
+
+fn amounts(n: Int) -> List<Text> { ["{n}", "${n}", " {n}.50 ", "${n.with_commas()}.99"] }
+
+test "after any typing, the limit is what she meant, or else she's told and it's as it was" {
+  set_time_limit(180s)
+  run = each(0..6)
+  var rng = random.new(run), limit = "440"
+  tab = open_tab(
+    "{january_at_any_hour}&filters=0-1440.0-1440.0-1440.0-1440.0.n.n.24.{limit}&picks="
+  )
+
+  // On a phone the field is in a sheet, and she can leave both at once.
+  way_out = ["tab", "escape", "See the journeys"][run % 3]
+  is_phone = way_out != "tab"
+  if is_phone { tab.resize(390, 800) }
+
+  for _ in 0..6 {
+    if is_phone { tab.click(css(".toolbar > button")) }
+
+    // Only the text that she ends with counts.
+    var ended_with: Text? = none
+    for _ in 0..=rng.below(2) {
+      n = 300 + rng.below(1200)
+      (texts, meant): (List<Text>, Text?) = match rng.below(5) {
+        0 => (["", " "], "")
+        1 | 2 => (amounts(n), "{n}")
+        else => (slips(n), none)
+      }
+
+      tab.type(field, texts[rng.below(texts.size)])
+      ended_with = meant
+    }
+
+    if way_out == "See the journeys" {
+      tab.click(css("dialog .primary"))
+    } else {
+      tab.press(way_out)
+    }
+
+    if ended_with is some(meant) { limit = meant }
+    expect tab.has_text(css("body"), "wasn't understood") == (ended_with is none)
+
+    // That's long enough for the address to change and a notice to go.
+    wait(6s)
+    expect tab.address().contains(".24.{if limit.is_empty() { "any" } else { limit }}&")
+    if not is_phone { expect tab.value(field) == limit }
+  }
 }

@@ -1,7 +1,7 @@
 import test_tabs { BrowserTab, css, open_tab }
 import ./driving {
-  choose, evening_nonstop, hours_set, january_at_any_hour, list_sizes, picked, red_eye, sunday_nonstop, tally,
-  wants_dinner,
+  choose, evening_nonstop, hours_set, january_at_any_hour, list_sizes, picked, red_eye,
+  sunday_nonstop, tally, wants_dinner,
 }
 
 with test_tabs
@@ -97,7 +97,6 @@ test "when nothing fits, each way out has the price that it leads to" {
 }
 
 fn suggestions(tab: BrowserTab) -> List<Text> { tab.texts(css(".no-trips button")) }
-
 
 test "when her hours for the return leave nothing, there's a way out that keeps dinner" {
   set_time_limit(120s)
