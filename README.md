@@ -42,6 +42,13 @@ two day boxes too. So you can reload, or send it on.
   under Saturday in the nearby days, where the switch then means Saturday's dinner.
 - A range of hours holds on any day, so "Land at SFO by 12:00" lets through a Friday journey that
   lands on Saturday morning. A range can't cross midnight.
+- The most to pay may have a leading "$", spaces round it, commas between thousands, and one or two
+  digits of cents after a point, which are dropped. So "450", "$450", " 450 ", "450.99" and "$1,200"
+  are all taken. An empty field means no limit.
+- Any other text, such as "45o", "4,50", "1.200" or "450.", leaves the limit as it was before the field
+  got the focus. When you leave the field it shows the limit, and a message if your text wasn't
+  understood. That goes when you next type there or leave it, or when the limit changes. If you close
+  the filters' sheet on such text, a notice says so.
 - A pick that the filters rule out is set aside. It comes back if they're loosened before you pick
   again. A new pick on either side forgets it, so that it can't come back and push the new one out.
   If two picks only rule out each other, the one you made first stands.
@@ -200,6 +207,7 @@ claims are in site/src/rules. They all take three things on trust, which are onl
   brute force on one day's chains of flights from every airport.
 - Overnight waits and waking hours across clock changes, against the clocks read minute by minute.
 - Reading the timetable, each day's fares, and the distances.
+- Reading the most to pay, and that a slip leaves it as it was, with a message.
 - That the page passes the right search, filters and picks to these rules, remembers a pick that's
   set aside, and draws, saves and writes in its address what they answer. Page tests read its figures
   back, and compare most of them with ones that were worked out separately.

@@ -8,6 +8,7 @@ import ./finder
 import ./pins
 import ./rules/advice { filters_in_use }
 import ./rules/trips { Side }
+import ./views/budget_field
 import ./views/filter_panel { DinnerSwitch, FilterPanel }
 import ./views/journey_list { JourneyList }
 import ./views/no_trips { NoTrips }
@@ -89,13 +90,18 @@ view FilterButton() {
 
   live in_use = filters_in_use(finder.filters)
 
+  fn close() {
+    @is_open = false
+    budget_field.put_away()
+  }
+
   <button on.click={@is_open = true}>
     <Icon name={icons.sliders_horizontal}/>"Filters ({@in_use})"
   </button>
   if @is_open {
-    <Sheet side={:right} aria-label="Filters" on.close={@is_open = false}>
+    <Sheet side={:right} aria-label="Filters" on.close={close()}>
       <FilterPanel/>
-      <button class="primary" on.click={@is_open = false}>
+      <button class="primary" on.click={close()}>
         if finder.lowest_price is none { "No trip fits. See why" } else { "See the journeys" }
       </button>
     </Sheet>

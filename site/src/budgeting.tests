@@ -1,15 +1,11 @@
 import random
-import test_tabs { BrowserTab, css, open_tab, wait }
+import test_tabs { css, open_tab, wait }
 import ./driving { january_at_any_hour, list_sizes }
 
 with test_tabs
 
 const field = "Most to pay, in $"
 const message = "Your text wasn't understood."
-
-fn open_with_limit(limit: Str) -> BrowserTab {
-  open_tab("{january_at_any_hour}&filters=0-1440.0-1440.0-1440.0-1440.any.n.n.24.{limit}")
-}
 
 test "a most to pay is taken as people write money, and outlasts leaving the field and a reload" {
   set_time_limit(120s)
@@ -34,7 +30,7 @@ test "a most to pay is taken as people write money, and outlasts leaving the fie
 
 test "a slip leaves the most to pay as it was, and she's told until she mends it" {
   set_time_limit(120s)
-  tab = open_with_limit("440")
+  tab = open_tab("{january_at_any_hour}&filters=0-1440.0-1440.0-1440.0-1440.any.n.n.24.440")
   expect list_sizes(tab) == (5, 6)
 
   tab.type(field, each("abc", "45o"))
@@ -56,9 +52,7 @@ test "after any typing, the limit is what she meant, or else she's told and it's
   set_time_limit(180s)
   run = each(0..6)
   var rng = random.new(run), limit = "440"
-  tab = open_tab(
-    "{january_at_any_hour}&filters=0-1440.0-1440.0-1440.0-1440.0.n.n.24.{limit}&picks="
-  )
+  tab = open_tab("{january_at_any_hour}&filters=0-1440.0-1440.0-1440.0-1440.0.n.n.24.{limit}")
 
   // On a phone the field is in a sheet, and she can leave both at once.
   way_out = ["tab", "escape", "See the journeys"][run % 3]
@@ -93,7 +87,7 @@ test "after any typing, the limit is what she meant, or else she's told and it's
 
     // That's long enough for the address to change and a notice to go.
     wait(6s)
-    expect tab.address().contains(".24.{if limit.is_empty() { "any" } else { limit }}&")
+    expect tab.address().cut_text(".24.").1?.cut('&').0 == if limit == "" { "any" } else { limit }
     if not is_phone { expect tab.value(field) == limit }
   }
 }

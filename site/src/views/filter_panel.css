@@ -31,8 +31,6 @@ h3 {
 .reading { display: flex; align-items: center; justify-content: space-between; }
 .reading b { font-weight: 400; font-variant-numeric: tabular-nums; color: var(--muted-foreground); }
 .reading b.set { font-weight: 650; color: var(--primary-text); }
-.budget input { width: 5rem; text-align: end; }
-.budget input:invalid { border-color: var(--destructive); background: var(--destructive-soft); }
 
 .segmented { display: flex; width: auto; }
 .segmented button { flex: 1; }

@@ -4,6 +4,7 @@ import ../rules/clock { minutes_per_day }
 import ../rules/filters { Filters, Hours, LegHours, dinner_time }
 import ../rules/trips { Side }
 import ../words
+import ./budget_field { BudgetField }
 
 const stop_choices: List<(Int?, Text)> = [(0, "Nonstop"), (1, "Up to 1"), (none, "Any")]
 
@@ -80,32 +81,12 @@ pub view FilterPanel() {
           on.input={filter_by(Filters { ..@filters, min_hours_there: value })}
         />
       </div>
-      <Budget/>
+      <BudgetField/>
     </section>
     <button class="small" disabled={@filters == Filters {}} on.click={filter_by(Filters {})}>
       "Clear filters"
     </button>
   </div>
-}
-
-view Budget() {
-  var typed = finder.filters.budget
-
-  task follow_the_filter {
-    restart on finder.filters.budget
-
-    @typed = finder.filters.budget
-  }
-
-  <label class="reading budget">
-    "Most to pay, in $"
-    <input
-      inputmode="numeric"
-      placeholder="any"
-      value={edit @typed}
-      on.input={filter_by(Filters { ..finder.filters, budget: @typed })}
-    />
-  </label>
 }
 
 view LegFilters(side: Side) {
