@@ -5,4 +5,4 @@ input[aria-invalid="true"] { border-color: var(--destructive); background: var(-
 
 /* The message takes no room, so that nothing moves from under the click that leaves the field. */
 p { position: absolute; inset: auto auto 0 0; font-size: 0.72rem; line-height: 1.2; color: var(--destructive); }
-label:has(+ p) span { align-self: start; line-height: 1.2; }
+.misread span { align-self: start; line-height: 1.2; }

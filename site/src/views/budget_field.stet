@@ -31,7 +31,7 @@ task follow_the_filter {
 }
 
 pub view BudgetField() {
-  <div class="budget">
+  <div class="budget" class.misread={@was_misread}>
     <label>
       <span>"Most to pay, in $"</span>
       <input

@@ -44,10 +44,10 @@ select { grid-area: 1 / 2 / 3; font-size: 0.82rem; }
 
 /* There's always room for the rulers and the tallest row, and more where the page has to scroll anyway. */
 @media (width >= 52rem) {
-  .scroller:has(ul) { container: rows / size; min-height: 10rem; }
+  .with-rows { container: rows / size; min-height: 10rem; }
 
   @media (height < 36rem) {
-    .scroller:has(ul) { min-height: 12.5rem; }
+    .with-rows { min-height: 12.5rem; }
   }
 }
 

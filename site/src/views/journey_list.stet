@@ -14,6 +14,7 @@ pub view JourneyList(side: Side, on.pick) {
 
   live offers = @order.sort(side, finder.board.list(side))
   live axis = Axis.around(@offers.map(offer => offer.leg(side)))
+  live pick_at = @offers.find_where(offer => finder.board.picks.on(side) == offer.leg(side))
   live total = finder.board.choices.on(side).size
   live is_narrowed = finder.board.picks.on(side.other()) is not none
 
@@ -50,15 +51,21 @@ pub view JourneyList(side: Side, on.pick) {
     </header>
     <DayStrip side={side}/>
     <SetAside side={side}/>
-    <div class="scroller" id="rows-{side.name}">
+    <div class="scroller" class.with-rows={@axis is not none} id="rows-{side.name}">
       if @axis is some(axis) {
         <div class="rulers">
           <Ruler axis={axis} airport={finder.search.from(side)}/>
           <Ruler axis={axis} airport={finder.search.to(side)}/>
         </div>
         <ul>
-          for offer in @offers key offer.leg(side).id() {
-            <JourneyRow side={side} offer={offer} axis={axis} on.choose={toggle(offer.leg(side))}/>
+          for i, offer in @offers key offer.leg(side).id() {
+            <JourneyRow
+              side={side}
+              offer={offer}
+              axis={axis}
+              is_below_pick={@pick_at is some(at) and at < i}
+              on.choose={toggle(offer.leg(side))}
+            />
           }
         </ul>
       }

@@ -25,10 +25,11 @@ li.partner {
 @container rows (height >= 17rem) {
   li.picked, li.partner { position: sticky; inset-block: var(--rulers-height) 0; z-index: 1; }
 
-  /* The row that has the focus stops clear of a pick. A partner may come later, so it goes behind. */
-  .journey { scroll-margin-block: 0 5rem; }
-  .picked ~ li .journey { scroll-margin-block: 7.25rem 0; }
-  li:not(.picked):has(:focus-visible) { position: relative; z-index: 2; }
+  /* The row that has the focus stops clear of a pick. A partner may come later, so it goes behind.
+     Without :focus, or with ~ in place of the class, every row was restyled as a slider moved. */
+  .journey:focus { scroll-margin-block: 0 5rem; }
+  .below-pick .journey:focus { scroll-margin-block: 7.25rem 0; }
+  li:not(.picked):focus-within { position: relative; z-index: 2; }
 }
 
 .match { overflow: hidden; font-size: 0.72rem; font-weight: 700; text-overflow: ellipsis; color: var(--success); }

@@ -27,7 +27,7 @@ task forget_a_row_that_has_gone {
 
 // One journey, and the lowest price of a round trip with it. `offer` is the trip that has that
 // price.
-pub view JourneyRow(side: Side, offer: Trip, axis: Axis, on.choose) {
+pub view JourneyRow(side: Side, offer: Trip, axis: Axis, is_below_pick: Bool, on.choose) {
   live journey = offer.leg(side)
   live is_picked = finder.board.picks.on(side) == @journey
   live is_exact = finder.board.picks.on(side.other()) is not none
@@ -36,6 +36,7 @@ pub view JourneyRow(side: Side, offer: Trip, axis: Axis, on.choose) {
   <li
     class.picked={@is_picked}
     class.partner={@is_partner}
+    class.below-pick={is_below_pick}
     on.pointerenter={@pointed_at = (side, @journey)}
     on.pointerleave={@pointed_at = none}
     on.focusin={@pointed_at = (side, @journey)}
