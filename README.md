@@ -60,8 +60,8 @@ two day boxes too. So you can reload, or send it on.
   priced with nothing picked. If it would bring back picks that cost more, it gives their price too.
 - "Fly home at any time" turns the dinner switch off. So while that's on, "Fly home at any time before
   dinner" is suggested too, if it finds a trip. It clears the return's range for leaving, and makes its
-  landing "by 18:00". Suggestions are listed cheapest first, and at the same price it's the earlier of
-  those two.
+  landing "by 18:00". Suggestions are listed cheapest first, and at the same price it comes before "Fly
+  home at any time".
 - Clicking a pin replaces your search and picks with its own, and lifts the filters that it breaks.
 - With the dinner switch on, a pin or a week that lands outside your range but by 18:00 makes that
   range "by 18:00", and the switch stays on. One that lands later clears the range and the switch.
@@ -146,7 +146,8 @@ claims are in site/src/rules. They all take three things on trust, which are onl
 - Turning on the dinner switch leaves only pairs that land by 18:00, and takes away none that do.
 - When filters are lifted for a pin or another week, its trip gets through, and the filters that it
   meets stay. A range of hours counts as one filter. **A trip that lands by 18:00 never turns the
-  dinner switch off,** and if it breaks the range for landing, that becomes "by 18:00".
+  dinner switch off.** If the switch is on and such a trip breaks the range for landing, that range
+  becomes "by 18:00".
 - A pick stands only if it's one of the search's journeys and has a pair. Your first pick then always
   stands, and so does your second if it goes with the first. No pick empties a list.
 - Sorting a list puts it in the order asked for, and loses no row.
