@@ -63,6 +63,9 @@ two day boxes too. So you can reload, or send it on.
   landing "by 18:00". Suggestions are listed cheapest first, and at the same price it comes before "Fly
   home at any time".
 - Clicking a pin replaces your search and picks with its own, and lifts the filters that it breaks.
+  The return becomes your first pick, whichever leg you had picked first.
+- The filters' button counts the filters that are set. A leg's two ranges of hours count once, and the
+  dinner switch is part of the return's.
 - With the dinner switch on, a pin or a week that lands outside your range but by 18:00 makes that
   range "by 18:00", and the switch stays on. One that lands later clears the range and the switch.
 - Pins don't show their year, and stay once they're past, so pins from two years can have the same
@@ -70,6 +73,8 @@ two day boxes too. So you can reload, or send it on.
 - A saved pin or a link's pick that breaks these rules for journeys is passed over. So is a pin that
   the timetable no longer has, which stays in storage, unseen. A pin holds only flight numbers and
   days, so editing timetable.txt can hide it or change its times.
+- Leaving after the day home moves the whole trip. Both the day home and the trip's length are counted
+  from when "Leave on" got the focus.
 - While the form makes no sense, the lists keep the search from before that city was chosen, or from
   before that date's field got the focus.
 - The timetable runs from 2020 to 2099, past days included, with today's daylight saving rules.
