@@ -1,6 +1,9 @@
-import ./steps { by_dinner, january, unbeaten }
+import ./samples { a_day_there_and_dinner, january }
+import ./steps { unbeaten }
 
-fn eight_steps() -> List<Step> { unbeaten(january.choices(), by_dinner, :all_hours) }
+fn eight_steps() -> List<Step> {
+  unbeaten(january.choices(), a_day_there_and_dinner, :all_hours)
+}
 
 test "the steps run from the bottom left to the top right, and a lone one is in the middle" {
   eight = eight_steps()

@@ -3,19 +3,60 @@ import time
 import ./airlines { Airline }
 import ./airports { Airport }
 import ./clock { Time }
+import ./filters { Filters, Hours, LegHours }
 import ./journeys { Dollars, Flight, Journey }
 import ./offers { Choices }
+import ./search { Search }
+import ./steps { Step }
+import ../words
 
 // Reads a date such as "2027-01-15".
 pub fn day(date: Str) -> Int {
   (time.Date.parse(date) else panic("not a date")).day_number()
 }
 
+// Reads a time of day such as "08:30".
+fn minute(text: Str) -> Int {
+  (text[..2].to_int() else panic("not an hour")) * 60
+    + (text[3..].to_int() else panic("not a minute"))
+}
+
 // Reads a local time such as "2027-01-15 08:30".
 pub fn at(airport: Airport, text: Str) -> Time {
-  hours = text[11..13].to_int() else panic("not an hour")
-  minutes = text[14..16].to_int() else panic("not a minute")
-  airport.time_on(day(text[..10]), hours * 60 + minutes)
+  airport.time_on(day(text[..10]), minute(text[11..]))
+}
+
+pub fn hours(from: Str = "00:00", to: Str = "24:00") -> Hours {
+  Hours { earliest: minute(from), latest: minute(to) }
+}
+
+pub fn search_for(home: Airport, destination: Airport, leave_on: Str, home_on: Str) -> Search {
+  Search { home, destination, leave_day: day(leave_on), home_day: day(home_on) }
+}
+
+// Two weekends in the real timetable, from Friday to Sunday.
+pub const january = search_for(:bos, :sfo, "2027-01-15", "2027-01-17")
+pub const march = search_for(:bos, :sfo, "2027-03-05", "2027-03-07")
+
+// The filters that the page opens with, and the same with the dinner switch on.
+pub const a_day_there = Filters { min_hours_there: 24 }
+
+pub const a_day_there_and_dinner = Filters {
+  ..a_day_there,
+  inbound: LegHours { lands: hours(to: "18:00") },
+}
+
+// The journey whose row in one of a search's lists has times such as "Fri 17:50 → Fri 21:31".
+pub fn listed(search: Search, times: Str) -> Journey {
+  all = search.journeys(:outbound) + search.journeys(:inbound)
+  [found] =
+    all.filter(it => words.times(it) == times) else panic("not just one row has those times")
+  found
+}
+
+// Each step's price and time there, such as "$385 26h 34m".
+pub fn figures(steps: [Step]) -> List<Text> {
+  steps.map(step => "${step.price} {words.duration(step.minutes)}")
 }
 
 // A flight in January 2027, whose local times are written as "15 08:30". The 15th is a Friday.

@@ -1,19 +1,6 @@
 import ./journeys { Journey }
-import ./samples { day, flight, journey, morning_out, weekend }
-import ./search { Search }
-import ../words
-
-pub const january = Search {
-  home: :bos,
-  destination: :sfo,
-  leave_day: day("2027-01-15"),
-  home_day: day("2027-01-17"),
-}
-
-pub const by_dinner = Filters { min_hours_there: 24 }.with_home_by_dinner(true)
-
-pub fn figures(steps: [Step]) -> List<Text> {
-  steps.map(step => "${step.price} {words.duration(step.minutes)}")
+import ./samples {
+  a_day_there_and_dinner, figures, flight, january, journey, morning_out, search_for, weekend,
 }
 
 fn adds(steps: [Step], at: Int) -> (Int, Int, Int)? {
@@ -29,16 +16,17 @@ test "the steps are the unbeaten pairs, cheapest first" {
 }
 
 test "of the pairs that are home by dinner, eight are steps, and a budget leaves the cheapest" {
-  steps = unbeaten(january.choices(), by_dinner, :all_hours)
+  steps = unbeaten(january.choices(), a_day_there_and_dinner, :all_hours)
   expect figures(steps) == [
     "$385 26h 34m", "$389 32h 04m", "$427 36h 49m", "$431 42h 19m",
     "$506 42h 48m", "$516 42h 54m", "$527 44h 39m", "$564 44h 49m",
   ]
-  expect unbeaten(january.choices(), Filters { ..by_dinner, budget: 430 }, :all_hours) == steps[..3]
+  expect unbeaten(january.choices(), Filters { ..a_day_there_and_dinner, budget: 430 }, :all_hours)
+    == steps[..3]
 }
 
 test "each step after the first adds dollars and minutes, at a rate that's rounded up" {
-  steps = unbeaten(january.choices(), by_dinner, :all_hours)
+  steps = unbeaten(january.choices(), a_day_there_and_dinner, :all_hours)
   expect adds(steps, 0) is none
   expect adds(steps, 1) == some((4, 330, 1))
   expect adds(steps, 2) == some((38, 285, 8))
@@ -46,19 +34,19 @@ test "each step after the first adds dollars and minutes, at a rate that's round
 }
 
 test "waking hours have steps of their own, though the filter still counts all hours" {
-  steps = unbeaten(january.choices(), by_dinner, :waking_hours)
+  steps = unbeaten(january.choices(), a_day_there_and_dinner, :waking_hours)
   expect figures(steps)
     == ["$385 17h 34m", "$389 23h 04m", "$431 25h 34m", "$527 26h 39m", "$564 26h 49m"]
   expect adds(steps, 2) == some((42, 150, 17))
 }
 
 test "the steps allow for the clocks going forward" {
-  march = Search { ..january, leave_day: day("2027-03-12"), home_day: day("2027-03-14") }
+  spring = search_for(:bos, :sfo, "2027-03-12", "2027-03-14")
   nonstop = Filters { min_hours_there: 24, max_stops: 0 }
-  all = unbeaten(march.choices(), nonstop, :all_hours)
+  all = unbeaten(spring.choices(), nonstop, :all_hours)
   expect figures(all) == ["$533 35h 24m", "$552 43h 49m"] and adds(all, 1) == some((19, 505, 3))
 
-  waking = unbeaten(march.choices(), nonstop, :waking_hours)
+  waking = unbeaten(spring.choices(), nonstop, :waking_hours)
   expect figures(waking) == ["$533 25h 44m", "$552 26h 49m"]
   expect adds(waking, 1) == some((19, 65, 18))
 }

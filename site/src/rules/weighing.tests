@@ -1,5 +1,4 @@
-import ./samples { day }
-import ./steps { by_dinner, figures, january }
+import ./samples { a_day_there_and_dinner, figures, january, listed, search_for }
 import ../words
 
 const both_days = Weighing { could_leave_earlier: true, could_be_home_later: true }
@@ -8,14 +7,8 @@ fn times(step: Step) -> Text {
   "{words.times(step.trip.outbound)}, {words.times(step.trip.inbound)}"
 }
 
-// The cheapest of January's journeys with these times.
-fn listed(side: Side, wanted: Str) -> Journey {
-  january.journeys(side).filter(it => words.times(it) == wanted).min_by(it => it.fare())
-    else panic("no journey has those times")
-}
-
 test "leaving a day earlier can find a trip where none fitted" {
-  tight = Filters { ..by_dinner, budget: 360 }
+  tight = Filters { ..a_day_there_and_dinner, budget: 360 }
   expect Weighing {}.steps(january, tight, Picks {}).is_empty()
 
   steps = Weighing { could_leave_earlier: true }.steps(january, tight, Picks {})
@@ -24,7 +17,7 @@ test "leaving a day earlier can find a trip where none fitted" {
 }
 
 test "with both boxes, every combination of days is weighed" {
-  steps = both_days.steps(january, by_dinner, Picks {})
+  steps = both_days.steps(january, a_day_there_and_dinner, Picks {})
   expect steps.size == 9
   expect figures([steps[0], steps[3], steps[8]]) == ["$353 32h 04m", "$357 90h 19m", "$475 92h 49m"]
   expect times(steps[3]) == "Thu 06:25 → Thu 11:26, Mon 05:45 → Mon 16:12"
@@ -35,23 +28,26 @@ test "the weekend has 405 pairs, and 10,473 with both boxes" {
   returns = weighing.journeys(:inbound, january, Picks {})
   var weighed = 0
   for outbound in weighing.journeys(:outbound, january, Picks {}) {
-    weighed += returns.count(inbound => by_dinner.allow(Trip { outbound: copy outbound, inbound }))
+    weighed += returns.count(inbound => a_day_there_and_dinner.allow(Trip {
+      outbound: copy outbound,
+      inbound,
+    }))
   }
 
   expect weighed == pairs
 }
 
 test "a kept pick is in every step, and only the other side's days widen" {
-  kept = Picks { inbound: listed(:inbound, "Sun 05:45 → Sun 16:12") }
-  expect figures(Weighing {}.steps(january, by_dinner, kept))
+  kept = Picks { inbound: listed(january, "Sun 05:45 → Sun 16:12") }
+  expect figures(Weighing {}.steps(january, a_day_there_and_dinner, kept))
     == ["$427 36h 49m", "$431 42h 19m", "$604 42h 29m"]
-  expect figures(both_days.steps(january, by_dinner, kept)) == ["$398 66h 19m", "$519 66h 29m"]
+  expect figures(both_days.steps(january, a_day_there_and_dinner, kept))
+    == ["$398 66h 19m", "$519 66h 29m"]
 }
 
 test "the boxes reach the ends of the timetable, and no further" {
   (leave_on, home_on) = each(("2020-01-01", "2099-12-31"), ("2020-01-02", "2099-12-30"))
-  search = Search { ..january, leave_day: day(leave_on), home_day: day(home_on) }
+  search = search_for(:bos, :sfo, leave_on, home_on)
   longest = both_days.steps(search, Filters {}, Picks {}).last() else panic("there are no steps")
-  expect Search.of_trip(longest.trip)
-    == Search { ..january, leave_day: day("2020-01-01"), home_day: day("2099-12-31") }
+  expect Search.of_trip(longest.trip) == search_for(:bos, :sfo, "2020-01-01", "2099-12-31")
 }
