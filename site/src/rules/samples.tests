@@ -2,12 +2,14 @@
 import time
 import ./airlines { Airline }
 import ./airports { Airport }
+import ./brute_force { id_of }
 import ./clock { Time }
 import ./filters { Filters, Hours, LegHours }
 import ./journeys { Dollars, Flight, Journey }
 import ./offers { Choices }
 import ./search { Search }
 import ./steps { Step }
+import ./timetable
 import ../words
 
 // Reads a date such as "2027-01-15".
@@ -53,6 +55,17 @@ pub fn listed(search: Search, times: Str) -> Journey {
     all.filter(it => words.times(it) == times) else panic("not just one row has those times")
   found
 }
+
+// The real timetable's flight that leaves at a local time such as "2027-01-15 06:25".
+pub fn scheduled(from: Airport, leaves: Str, to: Airport) -> Flight {
+  start = at(from, leaves)
+  [found] = timetable.departures(from, start.day()).filter(it => it.leaves == start and it.to == to)
+    else panic("not just one flight leaves then")
+  found
+}
+
+// How a pin names these flights, whether or not they make a trip.
+pub fn trip_id(out: [Flight], back: [Flight]) -> Text { "{id_of(out)}_{id_of(back)}" }
 
 // Each step's price and time there, such as "$385 26h 34m".
 pub fn figures(steps: [Step]) -> List<Text> {

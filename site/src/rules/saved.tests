@@ -2,17 +2,11 @@ import ./airports { Airport }
 import ./brute_force { World, id_of }
 import ./filters { Filters }
 import ./picks { Board, Picks }
-import ./samples { day }
+import ./samples { day, scheduled, search_for, trip_id }
 import ./trips { Side }
 
 test "every journey is found again from its id" {
-  search = Search {
-    home: :den,
-    destination: :ktm,
-    leave_day: day("2027-03-12"),
-    home_day: day("2027-03-20"),
-  }
-
+  search = search_for(:den, :ktm, "2027-03-12", "2027-03-20")
   journeys = search.journeys(:outbound) + search.journeys(:inbound)
   expect not journeys.is_empty()
   for journey in journeys { expect find_journey(journey.id()) == journey }
@@ -29,33 +23,78 @@ test "a pin leads back to its search, even on the timetable's first and last day
   }
 }
 
+// The evening nonstop from Boston to San Francisco, and the morning one back.
+fn nonstops(out_on: Str, back_on: Str) -> Text {
+  trip_id([scheduled(:bos, "{out_on} 17:50", :sfo)], [scheduled(:sfo, "{back_on} 08:05", :bos)])
+}
+
 test "an id can't make a trip that the timetable doesn't allow" {
-  expect find_trip("121.20882_130.20884")?.price() == 591
+  expect find_trip(nonstops("2027-03-05", "2027-03-07"))?.price() == 591
 
   // The return leaves first, and then goes to another city.
-  expect find_trip("121.20884_130.20882") is none
-  expect find_trip("121.20882_110.20884") is none
+  expect find_trip(nonstops("2027-03-07", "2027-03-05")) is none
+  to_new_york = trip_id(
+    [scheduled(:bos, "2027-03-05 17:50", :sfo)],
+    [scheduled(:sfo, "2027-03-07 06:15", :jfk)],
+  )
+  expect find_trip(to_new_york) is none
 
   // These leave a day before the timetable begins, and get home a day after it ends.
-  expect find_trip("121.{first_day - 1}_130.{first_day + 1}") is none
-  expect find_trip("121.{last_day - 1}_130.{last_day + 1}") is none
+  expect find_trip(nonstops("2019-12-31", "2020-01-02")) is none
+  expect find_trip(nonstops("2099-12-30", "2100-01-01")) is none
 
-  // This would leave 11 minutes to change in New York.
-  expect find_journey("150.20882-100.20882") is none
-  expect find_journey("150.20882-101.20882") is not none
+  // The first of these would leave 11 minutes to change in New York.
+  shuttle = scheduled(:bos, "2027-03-05 05:30", :jfk)
+  expect find_journey(id_of([shuttle, scheduled(:jfk, "2027-03-05 07:00", :sfo)])) is none
+  expect find_journey(id_of([shuttle, scheduled(:jfk, "2027-03-05 11:25", :sfo)])) is not none
 }
 
 test "an id can't make a journey that the search wouldn't offer" {
-  expect find_trip("150.20833-100.20836_130.20839") is none
+  three_days_in_new_york = trip_id(
+    [scheduled(:bos, "2027-01-15 05:30", :jfk), scheduled(:jfk, "2027-01-18 07:00", :sfo)],
+    [scheduled(:sfo, "2027-01-21 08:05", :bos)],
+  )
+  expect find_trip(three_days_in_new_york) is none
 
   // Each of these breaks just one limit.
-  (id, why) = each(
-    ("150.20833-102.20833", "waits 9h 21m by day"),
-    ("153.20833-101.20834", "waits 16h 56m overnight"),
-    ("180.20833-510.20834-480.20835", "waits two nights"),
-    ("151.20833-651.20833-661.20833-823.20833", "stops three times"),
-    ("150.20833-140.20833-811.20833", "is in Boston twice"),
-    ("1210.20833-1220.20834", "goes to New York by way of Reykjavík"),
+  (why, id) = each(
+    (
+      "waits 9h 21m by day",
+      id_of([scheduled(:bos, "2027-01-15 05:30", :jfk), scheduled(:jfk, "2027-01-15 16:10", :sfo)]),
+    ),
+    (
+      "waits 16h 56m overnight",
+      id_of([scheduled(:bos, "2027-01-15 17:10", :jfk), scheduled(:jfk, "2027-01-16 11:25", :sfo)]),
+    ),
+    (
+      "waits two nights",
+      id_of([
+        scheduled(:jfk, "2027-01-15 08:15", :lhr),
+        scheduled(:lhr, "2027-01-16 10:00", :del),
+        scheduled(:del, "2027-01-17 07:00", :ktm),
+      ]),
+    ),
+    (
+      "stops three times",
+      id_of([
+        scheduled(:bos, "2027-01-15 08:45", :jfk),
+        scheduled(:jfk, "2027-01-15 12:50", :ord),
+        scheduled(:ord, "2027-01-15 16:15", :den),
+        scheduled(:den, "2027-01-15 21:40", :sfo),
+      ]),
+    ),
+    (
+      "is in Boston twice",
+      id_of([
+        scheduled(:bos, "2027-01-15 05:30", :jfk),
+        scheduled(:jfk, "2027-01-15 08:10", :bos),
+        scheduled(:bos, "2027-01-15 11:45", :den),
+      ]),
+    ),
+    (
+      "goes to New York by way of Reykjavík",
+      id_of([scheduled(:bos, "2027-01-15 13:15", :kef), scheduled(:kef, "2027-01-16 10:15", :jfk)]),
+    ),
   )
   expect (why, find_journey(id)) == (why, none)
 }

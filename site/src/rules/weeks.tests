@@ -1,16 +1,25 @@
 // The figures here were worked out from timetable.txt and the tz database by a separate script.
+import time
 import ./airports { Airport }
 import ./brute_force { World }
 import ./filters { Filters }
 import ./picks { Board, Picks }
-import ./samples { day }
+import ./samples { day, scheduled, trip_id }
 import ./saved { find_trip }
 import ./search { first_day, last_day }
 
-fn trip(id: Str) -> Trip { find_trip(id) else panic("no such trip") }
+fn trip(out: [Flight], back: [Flight]) -> Trip {
+  find_trip(trip_id(out, back)) else panic("no such trip")
+}
 
-// Lark 810 and 821 from Boston to San Francisco, and 830 and 801 back two days later.
-fn on_lark(out: Int) -> Trip { trip("810.{out}-821.{out}_830.{out + 2}-801.{out + 2}") }
+// Lark from Boston to San Francisco by way of Denver, and back two days later.
+fn on_lark(leave_day: Int) -> Trip {
+  (out, back) = (time.Date.from_day_number(leave_day), time.Date.from_day_number(leave_day + 2))
+  trip(
+    [scheduled(:bos, "{out} 06:25", :den), scheduled(:den, "{out} 09:40", :sfo)],
+    [scheduled(:sfo, "{back} 05:45", :den), scheduled(:den, "{back} 10:20", :bos)],
+  )
+}
 
 test "a week has the same flights, at its own fares less the discount" {
   hers = on_lark(day("2027-01-15"))
@@ -27,17 +36,36 @@ test "a week can reach the timetable's first and last days, and no further" {
 }
 
 test "there's no week in which a clock change spoils a wait" {
-  (id, why) = each(
-    ("120.20882_113.20883-140.20884", "21m to change in New York on 14 March"),
-    ("120.20882_633.20883-600.20884", "lands in Chicago after the next flight has left"),
-    ("1220.20887_1230.20887", "17m to turn round in New York"),
+  (why, hers) = each(
+    (
+      "21m to change in New York on 14 March",
+      trip(
+        [scheduled(:bos, "2027-03-05 07:35", :sfo)],
+        [scheduled(:sfo, "2027-03-06 22:15", :jfk), scheduled(:jfk, "2027-03-07 08:10", :bos)],
+      ),
+    ),
+    (
+      "lands in Chicago after the next flight has left",
+      trip(
+        [scheduled(:bos, "2027-03-05 07:35", :sfo)],
+        [scheduled(:sfo, "2027-03-06 23:00", :ord), scheduled(:ord, "2027-03-07 06:10", :bos)],
+      ),
+    ),
+    (
+      "17m to turn round in New York",
+      trip(
+        [scheduled(:kef, "2027-03-10 10:15", :jfk)],
+        [scheduled(:jfk, "2027-03-10 12:40", :kef)],
+      ),
+    ),
   )
-  expect (why, Week.later.move(trip(id))) == (why, none)
+  expect (why, Week.later.move(hers)) == (why, none)
 }
 
 test "the day home follows a landing that a clock change takes across midnight" {
   // Ibis 311 lands in Dubai at 00:36 until London's clocks go forward, and then at 23:36.
-  hers = trip("301.20896_311.20898")
+  hers =
+    trip([scheduled(:dxb, "2027-03-19 07:45", :lhr)], [scheduled(:lhr, "2027-03-21 13:40", :dxb)])
   moved = Week.later.move(hers) else panic("it isn't available")
   expect Search.of_trip(hers).home_day == day("2027-03-22")
   expect Search.of_trip(moved).home_day == day("2027-03-28")
