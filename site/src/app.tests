@@ -1,10 +1,10 @@
 import random
-import test_tabs { css, open_tab, role }
-import ./driving {
-  choose, early_lark, evening_nonstop, january, picked, prices, sunday_lark, sunday_nonstop, tally,
-  times,
-}
+import test_tabs { BrowserTab, css, open_tab, role }
 import ./rules/airports { Airport }
+import ./driving {
+  early_lark, evening_nonstop, january_by_dinner, pick, picked, prices, sunday_lark, sunday_nonstop,
+  tally, times, total,
+}
 
 with test_tabs
 
@@ -19,12 +19,12 @@ test "each row has its lowest price, and names the partner that gives it" {
 }
 
 test "each row has the time there with the partner that gives its price" {
-  tab = open_tab(january)
+  tab = open_tab(january_by_dinner)
   figures = css("#outbound li:nth-child(2) :is(.times, .price, .there)")
   expect tab.texts(figures) == [early_lark, "from $389", "32h 04m there"]
   expect tab.texts(css("#inbound .there"))[0] == "26h 34m there"
 
-  choose(tab, "inbound", sunday_lark)
+  pick(tab, "inbound", sunday_lark)
   expect tab.texts(figures) == [early_lark, "$431", "42h 19m there"]
 }
 
@@ -35,13 +35,13 @@ test "either pick narrows the other list, and a second click takes it back" {
   tab.type("Be home on", "2027-03-05")
   expect prices(tab, "outbound") == ["from $109", "from $111", "from $122", "from $125"]
 
-  choose(tab, "inbound", "Fri 12:30 → Fri 13:44")
+  pick(tab, "inbound", "Fri 12:30 → Fri 13:44")
   expect times(tab, "outbound") == ["Fri 05:30 → Fri 06:49", "Fri 08:45 → Fri 10:04"]
   expect prices(tab, "outbound") == ["$110", "$111"]
   expect tab.texts(css(".count")) == ["2 of 4 journeys with your return", "5 of 5 journeys"]
 
-  choose(tab, "inbound", "Fri 12:30 → Fri 13:44")
-  choose(tab, "outbound", "Fri 17:10 → Fri 18:29")
+  pick(tab, "inbound", "Fri 12:30 → Fri 13:44")
+  pick(tab, "outbound", "Fri 17:10 → Fri 18:29")
 
   // The 18:55 leaves after she lands, but New York needs 70 minutes.
   expect times(tab, "inbound") == ["Fri 22:40 → Fri 23:54"]
@@ -51,8 +51,8 @@ test "either pick narrows the other list, and a second click takes it back" {
 test "the return stays picked while she tries another day to leave, but not another city" {
   set_time_limit(120s)
   tab = open_tab("/")
-  choose(tab, "inbound", sunday_nonstop)
-  choose(tab, "outbound", evening_nonstop)
+  pick(tab, "inbound", sunday_nonstop)
+  pick(tab, "outbound", evening_nonstop)
   tab.type("Leave on", "2027-03-04")
   expect picked(tab) == [sunday_nonstop]
 
@@ -72,7 +72,7 @@ test "a search that makes no sense is explained, and leaves the lists alone" {
     ("Leave on", "", "Fill in both dates."),
   )
   tab = open_tab("/")
-  choose(tab, "inbound", sunday_nonstop)
+  pick(tab, "inbound", sunday_nonstop)
   tab.type(field, typed)
   expect tab.has_text(role(:alert), problem)
   expect picked(tab) == [sunday_nonstop]
@@ -99,26 +99,28 @@ test "each list has its own order" {
   expect times(tab, "outbound")[..2] == ["Fri 07:35 → Fri 11:16", "Fri 06:25 → Fri 11:26"]
 }
 
+fn stay(tab: BrowserTab) -> List<Text> { tab.texts(css(".stay p")) }
+
 test "the bar follows the trip from the first pick to the last" {
   tab = open_tab("/")
-  expect tab.texts(css(".total")) == ["Trips from $371"]
-  choose(tab, "outbound", evening_nonstop)
-  expect tab.texts(css(".stay p, .total")) == ["Now pick your return.", "Trips from $455"]
+  expect total(tab) == "Trips from $371"
+  pick(tab, "outbound", evening_nonstop)
+  expect stay(tab) == ["Now pick your return."] and total(tab) == "Trips from $455"
   expect tab.is_disabled("Itinerary")
 
   // Heron takes 15% off $316 and $379.
-  choose(tab, "inbound", sunday_nonstop)
-  expect tab.texts(css(".stay p, .total")) == ["34h 34m in San Francisco", "Round trip $591"]
+  pick(tab, "inbound", sunday_nonstop)
+  expect stay(tab) == ["34h 34m in San Francisco"] and total(tab) == "Round trip $591"
   expect tab.texts(css(".slot b")) == [evening_nonstop, sunday_nonstop]
 
   tab.click("Unpick the outbound")
-  expect tab.texts(css(".stay p, .total")) == ["Now pick your outbound.", "Trips from $580"]
+  expect stay(tab) == ["Now pick your outbound."] and total(tab) == "Trips from $580"
 }
 
 test "the itinerary has each flight in its local time, and how the price is made up" {
   tab = open_tab("/")
-  choose(tab, "outbound", "Fri 06:25 → Fri 11:26")
-  choose(tab, "inbound", "Sat 19:30 → Sun 05:47")
+  pick(tab, "outbound", "Fri 06:25 → Fri 11:26")
+  pick(tab, "inbound", "Sat 19:30 → Sun 05:47")
   tab.click("Itinerary")
   expect tab.texts(css(".legs section:last-child p")) == [
     "19:30 San Francisco Sat 6 Mar, UTC−8",
@@ -139,7 +141,7 @@ test "nearby days show their lowest prices, which keep the other pick" {
   expect tab.texts(css("#outbound .days b")) == ["$304", "$336", "$371", "$403"]
   expect tab.texts(css("#inbound .days b")) == ["$385", "$371", "$377", "$345"]
 
-  choose(tab, "inbound", "Sat 22:40 → Sun 07:18")
+  pick(tab, "inbound", "Sat 22:40 → Sun 07:18")
   expect tab.texts(css("#outbound .days b")) == ["$349", "$410", "$444"]
   tab.click("Thu 4 Mar $410")
   expect tab.value("Leave on") == "2027-03-04" and prices(tab, "outbound")[0] == "$410"
@@ -147,7 +149,7 @@ test "nearby days show their lowest prices, which keep the other pick" {
 
 test "a nearby day's price for the return keeps the outbound, and is what its list begins with" {
   tab = open_tab("/")
-  choose(tab, "outbound", evening_nonstop)
+  pick(tab, "outbound", evening_nonstop)
   promised = tab.texts(css("#inbound .days button:last-child b"))[0]
   tab.click("Tue 9 Mar {promised}")
   expect tab.value("Be home on") == "2027-03-09" and picked(tab) == [evening_nonstop]
@@ -158,7 +160,7 @@ test "a nearby day whose trips all need another return says so" {
   tab = open_tab("/?picks=131.20883")
   expect tab.texts(css("#outbound .days button"))[3..] == ["Sat 6 Mar drops pick", "Sun 7 Mar none"]
   tab.click("Sat 6 Mar drops pick")
-  expect tab.texts(css(".total")) == ["Trips from $403"]
+  expect total(tab) == "Trips from $403"
   expect tab.has_text(css(".set-aside"), "Your Sat 22:40 return no longer fits.")
 }
 

@@ -4,13 +4,19 @@
 import test_tabs { BrowserTab, css }
 
 // Clicks the row with these times, in the list "outbound" or "inbound".
-pub fn choose(tab: BrowserTab, list: Str, times: Str) {
+pub fn pick(tab: BrowserTab, list: Str, times: Str) {
   tab.click(css("#{list} .times", text: times))
 }
 
 pub fn times(tab: BrowserTab, list: Str) -> List<Text> { tab.texts(css("#{list} .times")) }
 pub fn prices(tab: BrowserTab, list: Str) -> List<Text> { tab.texts(css("#{list} .price")) }
 pub fn picked(tab: BrowserTab) -> List<Text> { tab.texts(css(".picked .times")) }
+
+// The price in the bottom bar, such as "Trips from $371" or "Round trip $591".
+pub fn total(tab: BrowserTab) -> Text {
+  [shown] = tab.texts(css(".total")) else panic("the bar has no price")
+  shown
+}
 
 pub fn list_sizes(tab: BrowserTab) -> (Int, Int) {
   (tab.count(css("#outbound li")), tab.count(css("#inbound li")))
@@ -28,7 +34,7 @@ pub const sunday_nonstop = "Sun 08:05 → Sun 16:43"
 
 // Boston to San Francisco from 15 to 17 January 2027, with 24 hours there and home by dinner. It's
 // written as links were before they had the steps' choices.
-pub const january =
+pub const january_by_dinner =
   "/?trip=bos.sfo.2027-01-15.2027-01-17&picks=&filters=0-1440.0-1440.0-1440.0-1080.any.n.n.24.any"
 
 pub const early_lark = "Fri 06:25 → Fri 11:26"
@@ -48,4 +54,8 @@ pub fn store_pins(tab: BrowserTab, ids: [Text]) {
 
 // What each slider that she has moved says, such as "by 18:00", in the panel's order.
 pub fn hours_set(tab: BrowserTab) -> List<Text> { tab.texts(css(".reading .set")) }
-pub fn wants_dinner(tab: BrowserTab) -> Bool { tab.is_checked(css(".dinner input")) }
+
+const dinner_switch = css(".dinner input")
+
+pub fn wants_dinner(tab: BrowserTab) -> Bool { tab.is_checked(dinner_switch) }
+pub fn toggle_dinner(tab: BrowserTab) { tab.click(dinner_switch) }

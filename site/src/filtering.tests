@@ -1,7 +1,7 @@
 import test_tabs { BrowserTab, css, open_tab }
 import ./driving {
-  choose, evening_nonstop, hours_set, january_at_any_hour, list_sizes, picked, red_eye,
-  sunday_nonstop, tally, wants_dinner,
+  evening_nonstop, hours_set, january_at_any_hour, list_sizes, pick, picked, red_eye,
+  sunday_nonstop, tally, toggle_dinner, total, wants_dinner,
 }
 
 with test_tabs
@@ -9,7 +9,7 @@ with test_tabs
 test "the page opens asking for a day at the destination, so a pick narrows the other list" {
   tab = open_tab("/")
   expect (tally(tab, "outbound"), tally(tab, "inbound")) == ((60, 32_528), (55, 29_353))
-  choose(tab, "inbound", red_eye)
+  pick(tab, "inbound", red_eye)
   expect (tally(tab, "outbound"), tally(tab, "inbound")) == ((19, 9460), (55, 29_353))
 }
 
@@ -51,19 +51,19 @@ test "a budget that's emptied is lifted" {
 
 test "the dinner switch and its slider follow each other" {
   tab = open_tab("/")
-  tab.click(css(".dinner input"))
+  toggle_dinner(tab)
   expect tab.value("Land at BOS, latest") == "1080"
   expect tab.texts(css(".reading")).has("Land at BOS by 18:00")
   tab.type("Land at BOS, latest", "1110")
-  expect not tab.is_checked(css(".dinner input"))
+  expect not wants_dinner(tab)
   tab.click("Clear filters")
   expect tab.value("Land at BOS, latest") == "1440"
 }
 
 test "a filter sets the later pick aside, and gives it back when it's loosened" {
   tab = open_tab("/")
-  choose(tab, "inbound", red_eye)
-  choose(tab, "outbound", evening_nonstop)
+  pick(tab, "inbound", red_eye)
+  pick(tab, "outbound", evening_nonstop)
   tab.type("Least hours there", "26")
   expect picked(tab) == [red_eye]
   expect tab.has_text(css(".set-aside"), "Your Fri 17:50 outbound no longer fits.")
@@ -79,9 +79,9 @@ test "a filter sets the later pick aside, and gives it back when it's loosened" 
 
 test "a pick that was set aside doesn't come back once she has picked again" {
   tab = open_tab("/")
-  choose(tab, "inbound", sunday_nonstop)
+  pick(tab, "inbound", sunday_nonstop)
   tab.type("Land at BOS, latest", "720")
-  choose(tab, "outbound", evening_nonstop)
+  pick(tab, "outbound", evening_nonstop)
   tab.click("Clear filters")
   expect picked(tab) == [evening_nonstop]
 }
@@ -93,7 +93,7 @@ test "when nothing fits, each way out has the price that it leads to" {
   expect tab.texts(css(".no-trips button"))
     == ["Allow more stops, from $371", "Pay more, from $450"]
   tab.click("Pay more, from $450")
-  expect tab.texts(css(".total")) == ["Trips from $450"] and tab.count(css(".no-trips")) == 0
+  expect total(tab) == "Trips from $450" and tab.count(css(".no-trips")) == 0
 }
 
 fn suggestions(tab: BrowserTab) -> List<Text> { tab.texts(css(".no-trips button")) }
@@ -136,7 +136,7 @@ test "the filters' button counts the return's hours once, dinner and all" {
 test "a way out has the lowest price that it allows, even if dearer picks were set aside" {
   tab = open_tab("/")
   tab.click("Nonstop")
-  choose(tab, "inbound", sunday_nonstop)
+  pick(tab, "inbound", sunday_nonstop)
   tab.type("Most to pay, in $", "300")
   expect tab.texts(css(".no-trips button"))
     == ["Pay more, from $450, or from $586 with your return"]
@@ -157,7 +157,7 @@ test "whatever was picked, a way out ends with the price that the bar then has" 
   tab.type(field, too_strict)
   promised = last_price(tab.texts(css(".no-trips button"))[0])
   tab.click(css(".no-trips button"))
-  expect promised is not none and promised == last_price(tab.texts(css(".total"))[0])
+  expect promised is not none and promised == last_price(total(tab))
 }
 
 fn last_price(text: Str) -> Int? { text.cut_last('$').1?.cut(' ').0.to_int() }

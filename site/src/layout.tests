@@ -1,6 +1,7 @@
 // These need a real layout or real fields, so they run in Chromium.
 import test_tabs { css, open_blank_tab, open_tab, role }
-import ./driving { choose, evening_nonstop, prices, sunday_nonstop, tally }
+import ./driving { evening_nonstop, pick, prices, store_pins, sunday_nonstop, tally }
+import ./rules/samples { figures }
 
 with test_tabs
 
@@ -25,10 +26,10 @@ test "on a phone, she can start with the return and is taken on to the outbound"
   tab.click("Nonstop")
   tab.click("See the journeys")
   tab.click(role(:tab, "Return"))
-  choose(tab, "inbound", sunday_nonstop)
+  pick(tab, "inbound", sunday_nonstop)
   expect prices(tab, "inbound").is_empty() and prices(tab, "outbound").has("$591")
 
-  choose(tab, "outbound", evening_nonstop)
+  pick(tab, "outbound", evening_nonstop)
   tab.click("Pin trip")
   expect tab.is_visible("34h 34m in San Francisco")
   expect not tab.overflows_horizontally(css("html"))
@@ -68,11 +69,11 @@ test "on a phone, two pins' prices and times there are in sight at once" {
   if each(false, true) { tab.add_touch_screen() }
   tab.resize(390, 800)
   tab.visit("/")
-  ids = each(
-    `"121.20882_131.20883", "121.20882_130.20884"`,
-    `"1120.20899_1130.20906", "1120.20899_1130.20990", "121.20882_130.20884"`,
+  pins: List<Text> = each(
+    ["121.20882_131.20883", "121.20882_130.20884"],
+    ["1120.20899_1130.20906", "1120.20899_1130.20990", "121.20882_130.20884"],
   )
-  tab.store(:local, "pins", "\{\"ids\": [{ids}]}")
+  store_pins(tab, pins)
   list = tab.bounding_box(css(".pin-board ul"))
   crosses = tab.bounding_boxes(css(".pin button.icon"))
   for figures in tab.bounding_boxes(css(".pin b"))[..2] {

@@ -1,6 +1,6 @@
 import random
 import test_tabs { css, open_blank_tab, open_tab, wait }
-import ./driving { choose, picked, red_eye, tally }
+import ./driving { pick, picked, red_eye, tally }
 
 with test_tabs
 
@@ -8,7 +8,7 @@ test "the address holds the search, the filters and the picks, for a reload or a
   tab = open_tab("/")
   tab.click("Thu 4 Mar $336")
   tab.click("Up to 1")
-  choose(tab, "inbound", red_eye)
+  pick(tab, "inbound", red_eye)
   wait(1s)
 
   friend = open_tab(tab.address(), browser: "friend")

@@ -1,5 +1,7 @@
 import test_tabs { BrowserTab, css, open_tab, role, wait }
-import ./driving { choose, early_lark, hours_set, january, picked, sunday_lark, wants_dinner }
+import ./driving {
+  early_lark, hours_set, january_by_dinner, pick, picked, sunday_lark, total, wants_dinner,
+}
 
 with test_tabs
 
@@ -8,12 +10,11 @@ const later = css(".week-later")
 
 fn weeks(tab: BrowserTab) -> List<Text> { tab.texts(css(".week")) }
 fn dates(tab: BrowserTab) -> Text { "{tab.value("Leave on")} to {tab.value("Be home on")}" }
-fn total(tab: BrowserTab) -> Text { tab.texts(css(".total")).join("") }
 
 fn open_on_the_431_trip() -> BrowserTab {
-  tab = open_tab(january)
-  choose(tab, "inbound", sunday_lark)
-  choose(tab, "outbound", early_lark)
+  tab = open_tab(january_by_dinner)
+  pick(tab, "inbound", sunday_lark)
+  pick(tab, "outbound", early_lark)
   tab
 }
 
@@ -58,7 +59,7 @@ test "a week that's over her budget is offered, and lifts only that" {
   expect total(tab) == "Round trip $452" and tab.is_focused(later)
   expect tab.is_visible("The filters that ruled that trip out have been lifted.")
   expect tab.value("Most to pay, in $") == ""
-  expect tab.is_checked(css(".dinner input")) and tab.value("Least hours there") == "24"
+  expect wants_dinner(tab) and tab.value("Least hours there") == "24"
 }
 
 test "a week that lands before her range, as the clocks go back, leaves her home by dinner" {
@@ -66,8 +67,8 @@ test "a week that lands before her range, as the clocks go back, leaves her home
   tab = open_tab(
     "/?trip=bos.sfo.2027-10-29.2027-10-31&filters=0-1440.0-1440.0-1440.300-1080.any.n.n.24.any"
   )
-  choose(tab, "outbound", "Fri 11:45 → Fri 16:56")
-  choose(tab, "inbound", "Sat 19:30 → Sun 05:47")
+  pick(tab, "outbound", "Fri 11:45 → Fri 16:56")
+  pick(tab, "inbound", "Sat 19:30 → Sun 05:47")
   expect total(tab) == "Round trip $391"
 
   tab.click("Itinerary")
@@ -91,10 +92,10 @@ test "moving a week changes no pin, and the pin leads back" {
 
 test "a red-eye keeps its days, her outbound stays first, and a budget that's met stays" {
   set_time_limit(120s)
-  tab = open_tab(january)
+  tab = open_tab(january_by_dinner)
   tab.type("Most to pay, in $", "390")
-  choose(tab, "outbound", "Fri 11:45 → Fri 16:56")
-  choose(tab, "inbound", "Sat 19:30 → Sun 05:47")
+  pick(tab, "outbound", "Fri 11:45 → Fri 16:56")
+  pick(tab, "inbound", "Sat 19:30 → Sun 05:47")
   tab.click("Itinerary")
   expect total(tab) == "Round trip $385" and tab.texts(css(".week b")) == ["$389", "$387"]
 

@@ -1,8 +1,8 @@
 import random
 import test_tabs { BrowserTab, css, in_row, open_tab }
 import ./driving {
-  choose, evening_nonstop, january_at_any_hour, picked, red_eye, store_pins, sunday_nonstop,
-  trip_385, trip_407, trip_431, wants_dinner,
+  evening_nonstop, january_at_any_hour, pick, picked, red_eye, store_pins, sunday_nonstop,
+  toggle_dinner, total, trip_385, trip_407, trip_431, wants_dinner,
 }
 
 with test_tabs
@@ -13,10 +13,10 @@ const sunday_pin = "34h 34m there · $591 Leave Fri 17:50, home Sun 16:43"
 fn open_with_two_pins() -> BrowserTab {
   tab = open_tab("/")
   tab.click("Nonstop")
-  choose(tab, "outbound", evening_nonstop)
-  choose(tab, "inbound", red_eye)
+  pick(tab, "outbound", evening_nonstop)
+  pick(tab, "inbound", red_eye)
   tab.click("Pin trip")
-  choose(tab, "inbound", sunday_nonstop)
+  pick(tab, "inbound", sunday_nonstop)
   tab.click("Pin trip")
   tab
 }
@@ -42,7 +42,7 @@ test "unpinning can be undone, and that never pins a trip twice" {
 
 test "unpinning a second trip leaves the first one's Undo" {
   tab = open_tab("/")
-  tab.store(:local, "pins", `{"ids": ["121.20882_131.20883", "121.20882_130.20884"]}`)
+  store_pins(tab, ["121.20882_131.20883", "121.20882_130.20884"])
   tab.click("Unpin the $591 trip")
   tab.click("Unpin the $455 trip")
   expect tab.count("Undo") == 2
@@ -53,11 +53,7 @@ test "in any order of unpinning and undoing, every trip can be got back" {
   var rng = random.new(each(0..6))
   tab = open_tab("/")
   tab.click("Nonstop")
-  tab.store(
-    :local,
-    "pins",
-    `{"ids": ["121.20882_131.20883", "121.20882_130.20884", "120.20882_130.20884"]}`,
-  )
+  store_pins(tab, ["121.20882_131.20883", "121.20882_130.20884", "120.20882_130.20884"])
   all = pinned(tab).sorted()
 
   var gone = 0
@@ -100,11 +96,11 @@ test "a pin that the filters rule out says so, and showing it makes room for it"
 
 test "showing a pin that's over the budget leaves her home by dinner" {
   tab = open_tab("/")
-  tab.store(:local, "pins", `{"ids": ["121.20882_130.20884"]}`)
-  tab.click(css(".dinner input"))
+  store_pins(tab, ["121.20882_130.20884"])
+  toggle_dinner(tab)
   tab.type("Most to pay, in $", "500")
   tab.click(css(".pin .show"))
-  expect tab.value("Most to pay, in $") == "" and tab.is_checked(css(".dinner input"))
+  expect tab.value("Most to pay, in $") == "" and wants_dinner(tab)
 }
 
 test "a pin outside her landing range turns the dinner switch off only if it misses dinner" {
@@ -120,7 +116,7 @@ test "a pin outside her landing range turns the dinner switch off only if it mis
   store_pins(tab, [trip_385, trip_431, trip_407])
   tab.click(css(".pin .show", showing: price))
   expect tab.texts(css("p.reading"))[3..] == [landing, "Time there at least 24h"]
-  expect wants_dinner(tab) == is_on and tab.texts(css(".total")) == ["Round trip {price}"]
+  expect wants_dinner(tab) == is_on and total(tab) == "Round trip {price}"
 }
 
 test "two tabs share their pins, and neither undoes the other's change" {
@@ -133,13 +129,13 @@ test "two tabs share their pins, and neither undoes the other's change" {
 
 test "saved pins that are damaged or repeated are passed over" {
   tab = open_tab("/")
-  tab.store(:local, "pins", `{"ids": ["junk", "121.20882_130.20884", "121.20882_130.20884"]}`)
+  store_pins(tab, ["junk", "121.20882_130.20884", "121.20882_130.20884"])
   expect pinned(tab) == [sunday_pin]
 }
 
 test "a saved pin that waits three days in New York is passed over" {
   tab = open_tab("/")
-  tab.store(:local, "pins", `{"ids": ["150.20833-100.20836_130.20839", "121.20882_130.20884"]}`)
+  store_pins(tab, ["150.20833-100.20836_130.20839", "121.20882_130.20884"])
   expect pinned(tab) == [sunday_pin]
 }
 

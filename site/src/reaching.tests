@@ -1,7 +1,7 @@
 // Every listed journey can be read and picked, by touch and by keyboard.
 import random
 import test_tabs { BoundingBox, BrowserTab, css, open_blank_tab }
-import ./driving { january_at_any_hour, store_pins, times, trip_385, trip_407, trip_431 }
+import ./driving { january_at_any_hour, store_pins, times, total, trip_385, trip_407, trip_431 }
 
 with test_tabs
 
@@ -79,7 +79,7 @@ test "on a phone held sideways, a pick and a pin leave the rest of each list to 
   expect read_by_swiping(tab, "outbound", height) == 13
   expect read_by_swiping(tab, "inbound", height) == 38
   tab.tap(css("#outbound .times", text: "Fri 06:25 → Fri 11:26"))
-  expect tab.texts(css(".total")) == ["Round trip $389"]
+  expect total(tab) == "Round trip $389"
 }
 
 test "in a short laptop window, each journey shows its own times and price as Tab reaches it" {

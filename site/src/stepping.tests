@@ -1,5 +1,8 @@
 import test_tabs { BrowserTab, css, open_tab, role, wait }
-import ./driving { choose, early_lark, january, picked, sunday_lark, tally }
+import ./driving {
+  early_lark, january_by_dinner, pick, picked, sunday_lark, tally, total, wants_dinner,
+}
+import ./rules/samples { figures }
 
 with test_tabs
 
@@ -17,7 +20,7 @@ const january_steps: List<Text> = [
 ]
 
 test "each step shows its journeys and figures, and what it adds to the one before" {
-  tab = open_tab(january)
+  tab = open_tab(january_by_dinner)
   tab.click(opener)
   expect steps(tab) == january_steps
   expect tab.texts(css(".way"))[2..4]
@@ -34,7 +37,7 @@ test "each step shows its journeys and figures, and what it adds to the one befo
 
 test "the steps keep to her budget, and say so when no trip fits" {
   set_time_limit(120s)
-  tab = open_tab(january)
+  tab = open_tab(january_by_dinner)
   tab.type("Most to pay, in $", "430")
   tab.click(opener)
   expect steps(tab) == january_steps[..3]
@@ -46,17 +49,17 @@ test "the steps keep to her budget, and say so when no trip fits" {
 }
 
 test "choosing a step closes the steps and picks both its journeys" {
-  tab = open_tab(january)
+  tab = open_tab(january_by_dinner)
   tab.click(opener)
   tab.click("Choose the $431 trip")
   expect tab.count(role(:dialog)) == 0 and picked(tab) == [early_lark, sunday_lark]
-  expect tab.texts(css(".total")) == ["Round trip $431"]
+  expect total(tab) == "Round trip $431"
 }
 
 test "pinning a step changes no pick, and the step shows that it's pinned" {
   set_time_limit(120s)
-  tab = open_tab(january)
-  choose(tab, "inbound", sunday_lark)
+  tab = open_tab(january_by_dinner)
+  pick(tab, "inbound", sunday_lark)
   tab.click(opener)
   tab.click("Pin the $431 trip")
   tab.click("Close")
@@ -67,14 +70,14 @@ test "pinning a step changes no pick, and the step shows that it's pinned" {
 }
 
 test "a link from before the steps opens as it did, counting all hours on its own days" {
-  tab = open_tab(january)
-  expect tab.is_checked(css(".dinner input")) and tab.value("Least hours there") == "24"
+  tab = open_tab(january_by_dinner)
+  expect wants_dinner(tab) and tab.value("Least hours there") == "24"
   tab.click(opener)
   expect tab.texts(css(".options [aria-pressed=true]")) == ["All hours"]
   expect tab.texts(css(".options label")) == [earlier, later]
   expect not tab.is_checked(earlier) and not tab.is_checked(later)
   wait(1s)
-  expect tab.address() == january
+  expect tab.address() == january_by_dinner
 }
 
 test "waking hours decide the steps and outlast a reload, but pins and rows count all hours" {
@@ -82,7 +85,7 @@ test "waking hours decide the steps and outlast a reload, but pins and rows coun
   waking: List<Text> = [
     "$385 17h 34m", "$389 23h 04m", "$431 25h 34m", "$527 26h 39m", "$564 26h 49m",
   ]
-  tab = open_tab(january)
+  tab = open_tab(january_by_dinner)
   tab.click(opener)
   tab.click("Waking hours")
   expect steps(tab) == waking and tab.texts(css(".adds"))[2] == "+$42 for +2h 30m $17 an hour"
@@ -99,8 +102,8 @@ test "waking hours decide the steps and outlast a reload, but pins and rows coun
 }
 
 test "her return is kept each time the steps open, and unticking that changes no pick" {
-  tab = open_tab(january)
-  choose(tab, "inbound", sunday_lark)
+  tab = open_tab(january_by_dinner)
+  pick(tab, "inbound", sunday_lark)
   for _ in 0..2 {
     tab.click(opener)
     expect steps(tab) == ["$427 36h 49m", "$431 42h 19m", "$604 42h 29m"]
@@ -113,7 +116,7 @@ test "her return is kept each time the steps open, and unticking that changes no
 }
 
 test "a step on another date is marked, and choosing it moves the search but no filter" {
-  tab = open_tab(january)
+  tab = open_tab(january_by_dinner)
   tab.type("Most to pay, in $", "360")
   tab.click(opener)
   tab.click(earlier)
@@ -126,13 +129,13 @@ test "a step on another date is marked, and choosing it moves the search but no 
   tab.click("Choose the $356 trip")
   expect tab.value("Leave on") == "2027-01-14" and tab.value("Be home on") == "2027-01-17"
   expect picked(tab) == ["Thu 06:25 → Thu 11:26", "Sat 19:30 → Sun 05:47"]
-  expect tab.texts(css(".total")) == ["Round trip $356"]
-  expect tab.value("Most to pay, in $") == "360" and tab.is_checked(css(".dinner input"))
+  expect total(tab) == "Round trip $356"
+  expect tab.value("Most to pay, in $") == "360" and wants_dinner(tab)
 }
 
 test "the day boxes outlast a reload, and neither they nor a pin change the lists or the bar" {
   set_time_limit(120s)
-  tab = open_tab(january)
+  tab = open_tab(january_by_dinner)
   lists = (tally(tab, "outbound"), tally(tab, "inbound"))
   tab.click(opener)
   tab.click(earlier)
@@ -147,21 +150,21 @@ test "the day boxes outlast a reload, and neither they nor a pin change the list
 
   tab.click("Pin the $357 trip")
   tab.click("Close")
-  expect tab.texts(css(".total")) == ["Trips from $385"]
+  expect total(tab) == "Trips from $385"
   expect (tally(tab, "outbound"), tally(tab, "inbound")) == lists
 
   wait(1s)
   tab.reload()
-  choose(tab, "inbound", sunday_lark)
+  pick(tab, "inbound", sunday_lark)
   tab.click(opener)
   expect tab.is_checked(earlier) and tab.is_checked(later)
   expect steps(tab) == ["$398 66h 19m", "$519 66h 29m"]
 }
 
 test "her first side stays first, even if the step's dates leave that pick behind" {
-  tab = open_tab("{january}&steps=all_hours.y.y")
-  choose(tab, "outbound", early_lark)
-  choose(tab, "inbound", sunday_lark)
+  tab = open_tab("{january_by_dinner}&steps=all_hours.y.y")
+  pick(tab, "outbound", early_lark)
+  pick(tab, "inbound", sunday_lark)
   tab.click(opener)
   tab.click("Keep my outbound")
   tab.click("Choose the $357 trip")
@@ -170,8 +173,8 @@ test "her first side stays first, even if the step's dates leave that pick behin
 }
 
 test "a pick that's set aside isn't kept, and doesn't make its side first" {
-  tab = open_tab(january)
-  choose(tab, "outbound", "Fri 17:50 → Fri 21:31")
+  tab = open_tab(january_by_dinner)
+  pick(tab, "outbound", "Fri 17:50 → Fri 21:31")
   tab.type("Most to pay, in $", "430")
   tab.click(opener)
   expect tab.texts(css(".options label")) == [earlier, later] and steps(tab) == january_steps[..3]
@@ -182,8 +185,8 @@ test "a pick that's set aside isn't kept, and doesn't make its side first" {
 
 test "the step that beats her trip is marked, and nothing beats it once she has chosen it" {
   set_time_limit(120s)
-  tab = open_tab(january)
-  choose(tab, "inbound", sunday_lark)
+  tab = open_tab(january_by_dinner)
+  pick(tab, "inbound", sunday_lark)
   tab.click(css("#outbound .price", text: "$505"))
   expect picked(tab) == ["Fri 06:00 → Fri 14:57", sunday_lark]
   tab.click(opener)
@@ -196,7 +199,7 @@ test "the step that beats her trip is marked, and nothing beats it once she has 
   expect tab.has_text(css(".verdict"), "Your trip is $505 for 22h 03m.")
 
   tab.click("Choose the $431 trip")
-  expect tab.texts(css(".total")) == ["Round trip $431"]
+  expect total(tab) == "Round trip $431"
   tab.click(opener)
   expect tab.is_checked("Keep my return") and tab.is_visible("Nothing here beats your trip.")
   expect tab.count(css(".better")) == 0
@@ -204,25 +207,25 @@ test "the step that beats her trip is marked, and nothing beats it once she has 
 
 test "the verdict doesn't mention saving nothing" {
   set_time_limit(120s)
-  tab = open_tab(january)
-  choose(tab, "inbound", sunday_lark)
-  choose(tab, "outbound", "Fri 18:20 → Fri 23:26")
+  tab = open_tab(january_by_dinner)
+  pick(tab, "inbound", sunday_lark)
+  pick(tab, "outbound", "Fri 18:20 → Fri 23:26")
   tab.click(opener)
   expect tab.texts(css(".verdict b")) == ["With the $431 step, you'd gain 12h."]
 }
 
 test "nor does it mention gaining nothing" {
   set_time_limit(120s)
-  tab = open_tab(january)
-  choose(tab, "outbound", "Fri 11:45 → Fri 16:56")
-  choose(tab, "inbound", "Sat 19:30 → Sun 12:37")
+  tab = open_tab(january_by_dinner)
+  pick(tab, "outbound", "Fri 11:45 → Fri 16:56")
+  pick(tab, "inbound", "Sat 19:30 → Sun 12:37")
   tab.click(opener)
   expect tab.texts(css(".verdict b")) == ["With the $385 step, you'd save $4."]
 }
 
 test "the chart draws each step and her trip to scale, and picks out the best value" {
   // She has picked the nonstops at 17:50 on Friday and 08:05 on Sunday, which give 34h 34m.
-  tab = open_tab(january.replace("picks=", "picks=130.20835_121.20833"))
+  tab = open_tab(january_by_dinner.replace("picks=", "picks=130.20835_121.20833"))
   tab.set_reduced_motion(true)
   tab.click(opener)
   tab.click("Keep my return")
@@ -239,7 +242,7 @@ test "the chart draws each step and her trip to scale, and picks out the best va
 }
 
 test "the steps can be opened, weighed, pinned and chosen by keys alone" {
-  tab = open_tab(january)
+  tab = open_tab(january_by_dinner)
   tab.press_in(opener, "enter")
   tab.press("escape")
   expect tab.count(role(:dialog)) == 0 and tab.is_focused(opener)
@@ -255,7 +258,7 @@ test "the steps can be opened, weighed, pinned and chosen by keys alone" {
   expect tab.is_focused("Pinned the $385 trip")
 
   for key in ["tab", "enter"] { tab.press(key) }
-  expect tab.texts(css(".total")) == ["Round trip $389"] and tab.is_focused(opener)
+  expect total(tab) == "Round trip $389" and tab.is_focused(opener)
 }
 
 // No route had more steps in that week.
