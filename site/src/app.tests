@@ -2,9 +2,10 @@ import random
 import test_tabs { BrowserTab, css, open_tab, role }
 import ./rules/airports { Airport }
 import ./driving {
-  early_lark, evening_nonstop, january_by_dinner, pick, picked, prices, sunday_lark, sunday_nonstop,
-  tally, times, total,
+  early_lark, evening_nonstop, january_by_dinner, link_to, morning_nonstop, pick, picked, prices,
+  red_eye, saturday_lark, sunday_lark, sunday_nonstop, tally, times, total,
 }
+import ./rules/samples { search_for }
 
 with test_tabs
 
@@ -93,10 +94,10 @@ test "each list has its own order" {
   tab = open_tab("/")
   tab.type("Order of the outbound list", "quickest")
   tab.type("Order of the return list", "leaves_last")
-  expect times(tab, "outbound")[..2] == ["Fri 07:35 → Fri 11:16", evening_nonstop]
+  expect times(tab, "outbound")[..2] == [morning_nonstop, evening_nonstop]
   expect times(tab, "inbound")[0] == "Sun 13:05 → Sun 23:44"
   tab.type("Order of the outbound list", "lands_first")
-  expect times(tab, "outbound")[..2] == ["Fri 07:35 → Fri 11:16", "Fri 06:25 → Fri 11:26"]
+  expect times(tab, "outbound")[..2] == [morning_nonstop, early_lark]
 }
 
 fn stay(tab: BrowserTab) -> List<Text> { tab.texts(css(".stay p")) }
@@ -119,8 +120,8 @@ test "the bar follows the trip from the first pick to the last" {
 
 test "the itinerary has each flight in its local time, and how the price is made up" {
   tab = open_tab("/")
-  pick(tab, "outbound", "Fri 06:25 → Fri 11:26")
-  pick(tab, "inbound", "Sat 19:30 → Sun 05:47")
+  pick(tab, "outbound", early_lark)
+  pick(tab, "inbound", saturday_lark)
   tab.click("Itinerary")
   expect tab.texts(css(".legs section:last-child p")) == [
     "19:30 San Francisco Sat 6 Mar, UTC−8",
@@ -141,7 +142,7 @@ test "nearby days show their lowest prices, which keep the other pick" {
   expect tab.texts(css("#outbound .days b")) == ["$304", "$336", "$371", "$403"]
   expect tab.texts(css("#inbound .days b")) == ["$385", "$371", "$377", "$345"]
 
-  pick(tab, "inbound", "Sat 22:40 → Sun 07:18")
+  pick(tab, "inbound", red_eye)
   expect tab.texts(css("#outbound .days b")) == ["$349", "$410", "$444"]
   tab.click("Thu 4 Mar $410")
   expect tab.value("Leave on") == "2027-03-04" and prices(tab, "outbound")[0] == "$410"
@@ -157,7 +158,7 @@ test "a nearby day's price for the return keeps the outbound, and is what its li
 }
 
 test "a nearby day whose trips all need another return says so" {
-  tab = open_tab("/?picks=131.20883")
+  tab = open_tab(link_to(picks: [red_eye]))
   expect tab.texts(css("#outbound .days button"))[3..] == ["Sat 6 Mar drops pick", "Sun 7 Mar none"]
   tab.click("Sat 6 Mar drops pick")
   expect total(tab) == "Trips from $403"
@@ -165,7 +166,7 @@ test "a nearby day whose trips all need another return says so" {
 }
 
 test "so does a nearby day on which her first pick would come back and push out the second" {
-  tab = open_tab("/?picks=121.20882_131.20883")
+  tab = open_tab(link_to(picks: [evening_nonstop, red_eye]))
   tab.type("Leave on", "2027-03-04")
   tab.type("Least hours there", "26")
   expect tab.texts(css("#outbound .days button"))[3..] == ["Fri 5 Mar drops pick", "Sat 6 Mar none"]
@@ -174,7 +175,7 @@ test "so does a nearby day on which her first pick would come back and push out 
 test "pointing at a row marks the journey that gives it its price" {
   tab = open_tab("/")
   tab.hover(css("#outbound .times", text: evening_nonstop))
-  expect tab.texts(css(".partner .times")) == ["Sat 22:40 → Sun 07:18"]
+  expect tab.texts(css(".partner .times")) == [red_eye]
   tab.hover(css("h1"))
   expect tab.count(css(".partner")) == 0
 }
@@ -253,7 +254,7 @@ test "after any run of choosing cities, the lists have the last pair that made s
 }
 
 test "the tips on a timeline name its flights and its waits" {
-  tab = open_tab("/?picks=812.20882-820.20883")
+  tab = open_tab(link_to(picks: ["Fri 18:20 → Sat 08:16"]))
   expect tab.attribute(css(".picked .flight:last-child"), "data-tip")
     == "Lark 820: DEN 06:30 → SFO 08:16"
   expect tab.attribute(css(".picked .wait"), "data-tip")
@@ -263,5 +264,5 @@ test "the tips on a timeline name its flights and its waits" {
 
 test "nothing that's clicked or typed makes the page panic" {
   set_time_limit(180s)
-  open_tab("/?trip=hnd.hnl.2027-03-12.2027-03-15").run_random_steps(100)
+  open_tab(link_to(search_for(:hnd, :hnl, "2027-03-12", "2027-03-15"))).run_random_steps(100)
 }

@@ -1,6 +1,9 @@
 import random
-import test_tabs { css, open_tab, wait }
-import ./driving { january_at_any_hour, list_sizes }
+import test_tabs { BrowserTab, css, open_tab, wait }
+import ./rules/link
+import ./driving { january_at_any_hour, link_to, list_sizes }
+import ./rules/samples { a_day_there, january }
+import ./rules/filters { Filters }
 
 with test_tabs
 
@@ -30,7 +33,7 @@ test "a most to pay is taken as people write money, and outlasts leaving the fie
 
 test "a slip leaves the most to pay as it was, and she's told until she mends it" {
   set_time_limit(120s)
-  tab = open_tab("{january_at_any_hour}&filters=0-1440.0-1440.0-1440.0-1440.any.n.n.24.440")
+  tab = open_tab(link_to(january, Filters { ..a_day_there, budget: 440 }))
   expect list_sizes(tab) == (5, 6)
 
   tab.type(field, each("abc", "45o"))
@@ -48,11 +51,16 @@ fn slips(n: Int) -> List<Text> {
 
 fn amounts(n: Int) -> List<Text> { ["{n}", "${n}", " {n}.50 ", "${n.with_commas()}.99"] }
 
+fn filters_in_the_address(tab: BrowserTab) -> Filters? {
+  link.read_filters(try tab.address().cut_text("filters=").1?.cut('&').0)
+}
+
 test "after any typing, the limit is what she meant, or else she's told and it's as it was" {
   set_time_limit(180s)
   run = each(0..6)
   var rng = random.new(run), limit = "440"
-  tab = open_tab("{january_at_any_hour}&filters=0-1440.0-1440.0-1440.0-1440.0.n.n.24.{limit}")
+  nonstop = Filters { ..a_day_there, max_stops: 0 }
+  tab = open_tab(link_to(january, Filters { ..nonstop, budget: 440 }))
 
   // On a phone the field is in a sheet, and she can leave both at once.
   way_out = ["tab", "escape", "See the journeys"][run % 3]
@@ -87,7 +95,7 @@ test "after any typing, the limit is what she meant, or else she's told and it's
 
     // That's long enough for the address to change and a notice to go.
     wait(6s)
-    expect tab.address().cut_text(".24.").1?.cut('&').0 == if limit == "" { "any" } else { limit }
+    expect filters_in_the_address(tab) == Filters { ..nonstop, budget: limit.to_int() }
     if not is_phone { expect tab.value(field) == limit }
   }
 }

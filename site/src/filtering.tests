@@ -1,8 +1,10 @@
 import test_tabs { BrowserTab, css, open_tab }
 import ./driving {
-  evening_nonstop, hours_set, january_at_any_hour, list_sizes, pick, picked, red_eye,
+  evening_nonstop, hours_set, link_to, list_sizes, morning_nonstop, pick, picked, red_eye,
   sunday_nonstop, tally, toggle_dinner, total, wants_dinner,
 }
+import ./rules/samples { a_day_there_and_dinner, hours, january, with_return }
+import ./rules/filters { Filters, LegHours }
 
 with test_tabs
 
@@ -98,10 +100,14 @@ test "when nothing fits, each way out has the price that it leads to" {
 
 fn suggestions(tab: BrowserTab) -> List<Text> { tab.texts(css(".no-trips button")) }
 
+// No return leaves San Francisco then.
+const small_hours = hours("01:00", "02:00")
+const small_hours_and_dinner = with_return(leaves: small_hours, lands: hours(to: "18:00"))
+
 test "when her hours for the return leave nothing, there's a way out that keeps dinner" {
   set_time_limit(120s)
-  lands = each("0-1080", "480-720")
-  tab = open_tab("{january_at_any_hour}&filters=0-1440.0-1440.60-120.{lands}.any.n.n.24.any")
+  lands = each(hours(to: "18:00"), hours("08:00", "12:00"))
+  tab = open_tab(link_to(january, with_return(leaves: small_hours, lands: lands)))
   expect suggestions(tab)
     == ["Fly home at any time before dinner, from $385", "Fly home at any time, from $385"]
 
@@ -114,21 +120,21 @@ test "keeping dinner is offered by its price, and only if the switch is on and i
   set_time_limit(120s)
   (filters, offered) = each(
     (
-      "1080-1440.0-1440.60-120.0-1080.any.n.n.24",
+      Filters { ..small_hours_and_dinner, outbound: LegHours { leaves: hours(from: "18:00") } },
       "Fly home at any time, from $407; Fly home at any time before dinner, from $431",
     ),
     (
-      "0-1440.0-1440.0-1440.0-1080.any.n.n.48",
+      Filters { ..a_day_there_and_dinner, min_hours_there: 48 },
       "Accept less time there, from $353; Fly home at any time, from $443",
     ),
-    ("0-1440.0-1440.60-120.0-1440.any.n.n.24", "Fly home at any time, from $385"),
+    (with_return(leaves: small_hours), "Fly home at any time, from $385"),
   )
-  tab = open_tab("{january_at_any_hour}&filters={filters}.any")
+  tab = open_tab(link_to(january, filters))
   expect suggestions(tab).join("; ") == offered
 }
 
 test "the filters' button counts the return's hours once, dinner and all" {
-  tab = open_tab("{january_at_any_hour}&filters=0-1440.0-1440.60-120.0-1080.any.n.n.24.any")
+  tab = open_tab(link_to(january, small_hours_and_dinner))
   tab.resize(390, 800)
   expect tab.is_visible("Filters (2)")
 }
@@ -143,16 +149,22 @@ test "a way out has the lowest price that it allows, even if dearer picks were s
 }
 
 test "a way out says what the picks that it brings back will cost" {
-  tab = open_tab("/?picks=130.20884_121.20882")
+  tab = open_tab(link_to(picks: [sunday_nonstop, evening_nonstop]))
   tab.type("Most to pay, in $", "300")
   expect tab.texts(css(".no-trips button")) == ["Pay more, from $371, or $591 with your picks"]
 }
 
 test "whatever was picked, a way out ends with the price that the bar then has" {
   set_time_limit(120s)
-  picks = each("", "121.20882", "130.20884", "130.20884_121.20882", "120.20882_131.20883")
+  picks: List<Text> = each(
+    [],
+    [evening_nonstop],
+    [sunday_nonstop],
+    [sunday_nonstop, evening_nonstop],
+    [morning_nonstop, red_eye],
+  )
   (field, too_strict) = each(("Most to pay, in $", "300"), ("Least hours there", "70"))
-  tab = open_tab("/?picks={picks}")
+  tab = open_tab(link_to(picks: picks))
   tab.click("Nonstop")
   tab.type(field, too_strict)
   promised = last_price(tab.texts(css(".no-trips button"))[0])

@@ -1,7 +1,10 @@
 // These need a real layout or real fields, so they run in Chromium.
 import test_tabs { css, open_blank_tab, open_tab, role }
-import ./driving { evening_nonstop, pick, prices, store_pins, sunday_nonstop, tally }
-import ./rules/samples { figures }
+import ./driving {
+  RoundTrip, evening_nonstop, link_to, pick, prices, red_eye, store_pins, sunday_nonstop, tally,
+  three_months_away, trip_455, trip_591,
+}
+import ./rules/samples { figures, search_for }
 
 with test_tabs
 
@@ -44,6 +47,12 @@ test "on a phone, the dinner switch is in sight without opening the filters" {
   expect tally(tab, "outbound") == (30, 15_357)
 }
 
+const nine_days_away = RoundTrip {
+  search: search_for(:syd, :sfo, "2027-03-22", "2027-03-31"),
+  outbound: "Mon 11:15 → Mon 06:51",
+  inbound: "Mon 22:35 → Wed 07:33",
+}
+
 test "a small phone opens with the first journey's times and price in sight" {
   set_time_limit(120s)
   tab = open_blank_tab()
@@ -54,9 +63,9 @@ test "a small phone opens with the first journey's times and price in sight" {
   tab.visit(
     each(
       "/",
-      "/?picks=130.20884_121.20882",
-      "/?trip=bos.syd.2027-03-22.2027-03-31",
-      "/?trip=syd.sfo.2027-03-22.2027-03-31&picks=1130.20906_1120.20899",
+      link_to(picks: [sunday_nonstop, evening_nonstop]),
+      link_to(search_for(:bos, :syd, "2027-03-22", "2027-03-31")),
+      link_to(nine_days_away.search, picks: nine_days_away.return_first()),
     )
   )
   row = tab.bounding_box(css("#outbound li:first-child .headline"))
@@ -69,10 +78,7 @@ test "on a phone, two pins' prices and times there are in sight at once" {
   if each(false, true) { tab.add_touch_screen() }
   tab.resize(390, 800)
   tab.visit("/")
-  pins: List<Text> = each(
-    ["121.20882_131.20883", "121.20882_130.20884"],
-    ["1120.20899_1130.20906", "1120.20899_1130.20990", "121.20882_130.20884"],
-  )
+  pins: List<RoundTrip> = each([trip_455, trip_591], [nine_days_away, three_months_away, trip_591])
   store_pins(tab, pins)
   list = tab.bounding_box(css(".pin-board ul"))
   crosses = tab.bounding_boxes(css(".pin button.icon"))
@@ -94,7 +100,7 @@ test "a date can be typed a key at a time" {
 }
 
 test "the ribbon gives the stay and its nights their share of the trip" {
-  tab = open_tab("/?picks=121.20882_130.20884")
+  tab = open_tab(link_to(picks: [evening_nonstop, sunday_nonstop]))
   minute = tab.bounding_box(css(".ribbon")).width / (46.0 * 60.0 + 53.0)
   minutes =
     tab.bounding_boxes(css(".ribbon .sky, .ribbon .night")).map(it => (it.width / minute).round())
@@ -114,7 +120,7 @@ test "in a narrow window, Tab doesn't take the focus behind the bottom bar" {
 test "in every layout, nothing hides the times and price of the row that has the focus" {
   set_time_limit(120s)
   (width, height) = each((1280, 800), (900, 700), (700, 800), (640, 400), (390, 800))
-  tab = open_tab("/?picks=130.20884_121.20882")
+  tab = open_tab(link_to(picks: [sunday_nonstop, evening_nonstop]))
   tab.click("Pin trip")
   tab.resize(width, height)
   tab.focus(css("#outbound li:first-child button"))
@@ -127,7 +133,7 @@ test "in every layout, nothing hides the times and price of the row that has the
 }
 
 test "on a small phone, the nearby days' dates don't run into each other" {
-  tab = open_tab("/?trip=den.ktm.2027-03-12.2027-03-20")
+  tab = open_tab(link_to(search_for(:den, :ktm, "2027-03-12", "2027-03-20")))
   tab.resize(320, 640)
   expect not tab.overflows_horizontally(css("#outbound .days button"))
 }
@@ -145,7 +151,12 @@ test "on a small phone, the nearby days stand clear of the word before them" {
 
 test "at the narrow end of every layout, the days, the rows and the bar hold their words" {
   set_time_limit(120s)
-  tab = open_tab(each("/?trip=bos.syd.2027-03-22.2027-03-29", "/?picks=131.20883_121.20882"))
+  tab = open_tab(
+    each(
+      link_to(search_for(:bos, :syd, "2027-03-22", "2027-03-29")),
+      link_to(picks: [red_eye, evening_nonstop]),
+    )
+  )
   for width in [320, 360, 390, 832, 1120] {
     tab.resize(width, 800)
     for part in ["html", ".days button", ".headline", ".notes", ".trip-bar", ".slot"] {

@@ -1,6 +1,8 @@
 import random
 import test_tabs { css, open_blank_tab, open_tab, wait }
-import ./driving { pick, picked, red_eye, tally }
+import ./driving { link_to, pick, picked, red_eye, tally, trip_455 }
+import ./rules/samples { a_day_there, search_for }
+import ./rules/filters { Filters }
 
 with test_tabs
 
@@ -17,7 +19,7 @@ test "the address holds the search, the filters and the picks, for a reload or a
 }
 
 test "a pick that was set aside still comes back after a reload" {
-  tab = open_tab("/?picks=131.20883")
+  tab = open_tab(link_to(picks: [red_eye]))
   tab.type("Most to pay, in $", "400")
   expect tab.has_text(css(".set-aside"), "It comes back")
   wait(1s)
@@ -36,8 +38,8 @@ test "after any steps, the address opens a page that shows and remembers the sam
   var rng = random.new(run)
   steps = [Step.all[run / 2]] + List.filled_by(rng.below(4), _ => Step.all[rng.below(5)])
 
-  picks = if run % 2 == 0 { "131.20883_121.20882" } else { "121.20882_131.20883" }
-  tab = open_tab("/?picks={picks}&filters=0-1440.0-1440.0-1440.0-1440.0.n.n.24.any")
+  picks = if run % 2 == 0 { trip_455.return_first() } else { trip_455.outbound_first() }
+  tab = open_tab(link_to(filters: Filters { ..a_day_there, max_stops: 0 }, picks: picks))
   for step in steps {
     match step {
       :low_budget => tab.type("Most to pay, in $", "1")
@@ -69,7 +71,7 @@ test "a damaged address opens the usual first search" {
 test "the times don't depend on where the device is" {
   tab = open_blank_tab()
   tab.set_time_zone("Asia/Kathmandu")
-  tab.visit("/?trip=bos.syd.2027-03-05.2027-03-07")
+  tab.visit(link_to(search_for(:bos, :syd, "2027-03-05", "2027-03-07")))
   tab.click("Clear filters")
   expect tab.texts(css("#outbound .headline"))[0] == "Fri 11:45 → Sun 08:33 28h 48m from $1,985"
   expect tab.texts(css("#inbound .headline"))[0] == "Sun 11:15 → Sun 20:09 24h 54m from $1,985"

@@ -1,7 +1,9 @@
 import test_tabs { BrowserTab, css, open_tab, role, wait }
 import ./driving {
-  early_lark, hours_set, january_by_dinner, pick, picked, sunday_lark, total, wants_dinner,
+  early_lark, hours_set, january_by_dinner, link_to, midday_lark, pick, picked, saturday_lark,
+  sunday_lark, total, trip_431, wants_dinner,
 }
+import ./rules/samples { hours, search_for, with_return }
 
 with test_tabs
 
@@ -18,12 +20,13 @@ fn open_on_the_431_trip() -> BrowserTab {
   tab
 }
 
-// Those same four flights, in the timetable's last week or the one before.
-const christmas =
-  "/?trip=bos.sfo.2099-12-25.2099-12-27&picks=830.47477-801.47477_810.47475-821.47475"
+// A link that picks those same four flights on other dates.
+fn same_flights(leave_on: Str, home_on: Str) -> Text {
+  link_to(search_for(:bos, :sfo, leave_on, home_on), picks: trip_431.return_first())
+}
 
-const before_christmas =
-  "/?trip=bos.sfo.2099-12-18.2099-12-20&picks=830.47470-801.47470_810.47468-821.47468"
+// This is the timetable's last weekend.
+fn christmas() -> Text { same_flights("2099-12-25", "2099-12-27") }
 
 test "she can take her flights on week by week, at the prices shown, and a reload keeps them" {
   set_time_limit(120s)
@@ -64,17 +67,16 @@ test "a week that's over her budget is offered, and lifts only that" {
 
 test "a week that lands before her range, as the clocks go back, leaves her home by dinner" {
   set_time_limit(120s)
-  tab = open_tab(
-    "/?trip=bos.sfo.2027-10-29.2027-10-31&filters=0-1440.0-1440.0-1440.300-1080.any.n.n.24.any"
-  )
-  pick(tab, "outbound", "Fri 11:45 → Fri 16:56")
-  pick(tab, "inbound", "Sat 19:30 → Sun 05:47")
+  october = search_for(:bos, :sfo, "2027-10-29", "2027-10-31")
+  tab = open_tab(link_to(october, with_return(lands: hours("05:00", "18:00"))))
+  pick(tab, "outbound", midday_lark)
+  pick(tab, "inbound", saturday_lark)
   expect total(tab) == "Round trip $391"
 
   tab.click("Itinerary")
   tab.click(later)
   expect dates(tab) == "2027-11-05 to 2027-11-07" and total(tab) == "Round trip $383"
-  expect picked(tab) == ["Fri 11:45 → Fri 16:56", "Sat 19:30 → Sun 04:47"]
+  expect picked(tab) == [midday_lark, "Sat 19:30 → Sun 04:47"]
   expect hours_set(tab) == ["by 18:00", "at least 24h"] and wants_dinner(tab)
 }
 
@@ -94,8 +96,8 @@ test "a red-eye keeps its days, her outbound stays first, and a budget that's me
   set_time_limit(120s)
   tab = open_tab(january_by_dinner)
   tab.type("Most to pay, in $", "390")
-  pick(tab, "outbound", "Fri 11:45 → Fri 16:56")
-  pick(tab, "inbound", "Sat 19:30 → Sun 05:47")
+  pick(tab, "outbound", midday_lark)
+  pick(tab, "inbound", saturday_lark)
   tab.click("Itinerary")
   expect total(tab) == "Round trip $385" and tab.texts(css(".week b")) == ["$389", "$387"]
 
@@ -109,7 +111,7 @@ test "a red-eye keeps its days, her outbound stays first, and a budget that's me
 
 test "a week past the end of the timetable isn't available, and clicking it changes nothing" {
   set_time_limit(120s)
-  tab = open_tab(christmas)
+  tab = open_tab(christmas())
   tab.click("Itinerary")
   shown: List<Text> = [
     "A week earlier Fri 18 Dec to Sun 20 Dec $427",
@@ -121,12 +123,12 @@ test "a week past the end of the timetable isn't available, and clicking it chan
   tab.pointer_down()
   tab.pointer_up()
   wait(1s)
-  expect weeks(tab) == shown and total(tab) == "Round trip $465" and tab.address() == christmas
+  expect weeks(tab) == shown and total(tab) == "Round trip $465" and tab.address() == christmas()
 }
 
 test "by keys alone, she can go to the last week and back without losing the focus" {
   set_time_limit(120s)
-  tab = open_tab(before_christmas)
+  tab = open_tab(same_flights("2099-12-18", "2099-12-20"))
   tab.press_in("Itinerary", "enter")
   for key in ["tab", "tab", "space", "enter"] { tab.press(key) }
   expect total(tab) == "Round trip $465" and tab.is_focused(later)
@@ -137,7 +139,8 @@ test "by keys alone, she can go to the last week and back without losing the foc
 }
 
 test "when a clock change moves her day home, the button and the search both have the new day" {
-  tab = open_tab("/?trip=dxb.lhr.2027-03-19.2027-03-22&picks=301.20896_311.20898")
+  search = search_for(:dxb, :lhr, "2027-03-19", "2027-03-22")
+  tab = open_tab(link_to(search, picks: ["Fri 07:45 → Fri 11:29", "Sun 13:40 → Mon 00:36"]))
   tab.click("Itinerary")
   expect weeks(tab)[1] == "A week later Fri 26 Mar to Sun 28 Mar $655"
   tab.click(later)
@@ -146,7 +149,7 @@ test "when a clock change moves her day home, the button and the search both hav
 }
 
 test "on a small phone, both weeks are in sight and hold their words" {
-  tab = open_tab(christmas)
+  tab = open_tab(christmas())
   tab.resize(320, 640)
   tab.click("Itinerary")
   buttons = tab.bounding_boxes(css(".week"))

@@ -1,9 +1,11 @@
 import random
 import test_tabs { BrowserTab, css, in_row, open_tab }
 import ./driving {
-  evening_nonstop, january_at_any_hour, pick, picked, red_eye, store_pins, sunday_nonstop,
-  toggle_dinner, total, trip_385, trip_407, trip_431, wants_dinner,
+  RoundTrip, evening_nonstop, link_to, morning_nonstop, pick, picked, red_eye, store_ids,
+  store_pins, sunday_nonstop, toggle_dinner, total, trip_385, trip_407, trip_431, trip_455,
+  trip_591, wants_dinner,
 }
+import ./rules/samples { hours, january, three_days_in_new_york, with_return }
 
 with test_tabs
 
@@ -42,7 +44,7 @@ test "unpinning can be undone, and that never pins a trip twice" {
 
 test "unpinning a second trip leaves the first one's Undo" {
   tab = open_tab("/")
-  store_pins(tab, ["121.20882_131.20883", "121.20882_130.20884"])
+  store_pins(tab, [trip_455, trip_591])
   tab.click("Unpin the $591 trip")
   tab.click("Unpin the $455 trip")
   expect tab.count("Undo") == 2
@@ -53,7 +55,7 @@ test "in any order of unpinning and undoing, every trip can be got back" {
   var rng = random.new(each(0..6))
   tab = open_tab("/")
   tab.click("Nonstop")
-  store_pins(tab, ["121.20882_131.20883", "121.20882_130.20884", "120.20882_130.20884"])
+  store_pins(tab, [trip_455, trip_591, RoundTrip { ..trip_591, outbound: morning_nonstop }])
   all = pinned(tab).sorted()
 
   var gone = 0
@@ -96,7 +98,7 @@ test "a pin that the filters rule out says so, and showing it makes room for it"
 
 test "showing a pin that's over the budget leaves her home by dinner" {
   tab = open_tab("/")
-  store_pins(tab, ["121.20882_130.20884"])
+  store_pins(tab, [trip_591])
   toggle_dinner(tab)
   tab.type("Most to pay, in $", "500")
   tab.click(css(".pin .show"))
@@ -106,13 +108,13 @@ test "showing a pin that's over the budget leaves her home by dinner" {
 test "a pin outside her landing range turns the dinner switch off only if it misses dinner" {
   set_time_limit(120s)
   (range, price, landing, is_on) = each(
-    ("480-1080", "$385", "Land at BOS by 18:00", true),
-    ("0-720", "$431", "Land at BOS by 18:00", true),
-    ("480-1080", "$431", "Land at BOS 08:00 to 18:00", true),
-    ("480-1080", "$407", "Land at BOS any time", false),
-    ("840-1200", "$385", "Land at BOS any time", false),
+    (hours("08:00", "18:00"), "$385", "Land at BOS by 18:00", true),
+    (hours(to: "12:00"), "$431", "Land at BOS by 18:00", true),
+    (hours("08:00", "18:00"), "$431", "Land at BOS 08:00 to 18:00", true),
+    (hours("08:00", "18:00"), "$407", "Land at BOS any time", false),
+    (hours("14:00", "20:00"), "$385", "Land at BOS any time", false),
   )
-  tab = open_tab("{january_at_any_hour}&filters=0-1440.0-1440.0-1440.{range}.any.n.n.24.any")
+  tab = open_tab(link_to(january, with_return(lands: range)))
   store_pins(tab, [trip_385, trip_431, trip_407])
   tab.click(css(".pin .show", showing: price))
   expect tab.texts(css("p.reading"))[3..] == [landing, "Time there at least 24h"]
@@ -129,13 +131,13 @@ test "two tabs share their pins, and neither undoes the other's change" {
 
 test "saved pins that are damaged or repeated are passed over" {
   tab = open_tab("/")
-  store_pins(tab, ["junk", "121.20882_130.20884", "121.20882_130.20884"])
+  store_ids(tab, ["junk", trip_591.id(), trip_591.id()])
   expect pinned(tab) == [sunday_pin]
 }
 
 test "a saved pin that waits three days in New York is passed over" {
   tab = open_tab("/")
-  store_pins(tab, ["150.20833-100.20836_130.20839", "121.20882_130.20884"])
+  store_ids(tab, [three_days_in_new_york(), trip_591.id()])
   expect pinned(tab) == [sunday_pin]
 }
 

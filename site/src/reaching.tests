@@ -1,11 +1,22 @@
 // Every listed journey can be read and picked, by touch and by keyboard.
 import random
 import test_tabs { BoundingBox, BrowserTab, css, open_blank_tab }
-import ./driving { january_at_any_hour, store_pins, times, total, trip_385, trip_407, trip_431 }
+import ./driving {
+  RoundTrip, early_lark, link_to, store_pins, three_months_away, times, total, trip_385, trip_407,
+  trip_431,
+}
+import ./rules/samples { a_day_there, a_day_there_and_dinner, hours, january, search_for }
+import ./rules/filters { Filters, LegHours }
 
 with test_tabs
 
-fn open_at(width: Int, height: Int, address: Str, pins: [Text], has_touch: Bool) -> BrowserTab {
+fn open_at(
+  width: Int,
+  height: Int,
+  address: Str,
+  pins: [RoundTrip],
+  has_touch: Bool,
+) -> BrowserTab {
   tab = open_blank_tab()
   if has_touch { tab.add_touch_screen() }
   tab.resize(width, height)
@@ -75,36 +86,40 @@ fn read_by_tabbing(tab: BrowserTab, list: Str, height: Int) -> Int {
 test "on a phone held sideways, a pick and a pin leave the rest of each list to read and pick" {
   set_time_limit(480s)
   (width, height) = each((844, 390), (852, 393), (915, 412), (932, 430))
-  tab = open_at(width, height, "{january_at_any_hour}&picks={trip_385}", [trip_385], true)
+  tab = open_at(width, height, link_to(january, picks: trip_385.outbound_first()), [trip_385], true)
   expect read_by_swiping(tab, "outbound", height) == 13
   expect read_by_swiping(tab, "inbound", height) == 38
-  tab.tap(css("#outbound .times", text: "Fri 06:25 → Fri 11:26"))
+  tab.tap(css("#outbound .times", text: early_lark))
   expect total(tab) == "Round trip $389"
 }
 
 test "in a short laptop window, each journey shows its own times and price as Tab reaches it" {
   set_time_limit(300s)
   (width, height, pins) = each((1093, 530, 0), (911, 512, 0), (1024, 600, 0), (1100, 650, 1))
-  address = "{january_at_any_hour}&picks={trip_431}"
+  address = link_to(january, picks: trip_431.outbound_first())
   tab = open_at(width, height, address, List.filled(pins, trip_431), false)
   expect read_by_tabbing(tab, "outbound", height) == 30
 }
 
-// Two ways of leaving little room, each with five outbounds. The first has a pick among rows that
-// take extra lines, and the second has a notice above each list, since its picks are set aside.
-const crowded: List<Text> = [
-  "/?trip=bos.ktm.2027-03-12.2027-03-20&filters=1020-1200.0-1440.0-1440.0-1440.any.n.n.24.any"
-    + "&picks=200.20889-310.20890-420.20891",
-  "{january_at_any_hour}&filters=0-1440.0-1440.0-1440.0-1080.any.n.n.24.456&picks={trip_407}",
-]
+// These are two ways of leaving little room, each with five outbounds.
+fn pick_among_tall_rows() -> Text {
+  evening = Filters { ..a_day_there, outbound: LegHours { leaves: hours("17:00", "20:00") } }
+  link_to(search_for(:bos, :ktm, "2027-03-12", "2027-03-20"), evening, ["Fri 19:20 → Sun 07:34"])
+}
+
+// Both picks are set aside, since that trip misses dinner.
+fn notice_above_each_list() -> Text {
+  link_to(january, Filters { ..a_day_there_and_dinner, budget: 456 }, trip_407.outbound_first())
+}
 
 // The narrow end of each layout, with pins, at the least height and then at a drawn one.
 fn open_crowded(run: Int, has_touch: Bool) -> (BrowserTab, Int) {
   var rng = random.new(run)
   width = [320, 368, 832, 1120][run % 4]
   height = if run < 8 { 375 } else { 376 + rng.below(425) }
-  pins: List<Text> = [trip_385, trip_431, trip_407, "1120.20899_1130.20990"]
-  (open_at(width, height, crowded[run / 4 % 2], pins, has_touch), height)
+  pins: List<RoundTrip> = [trip_385, trip_431, trip_407, three_months_away]
+  address = if run / 4 % 2 == 0 { pick_among_tall_rows() } else { notice_above_each_list() }
+  (open_at(width, height, address, pins, has_touch), height)
 }
 
 test "in any window from 320 by 375, every journey can be read and picked by touch" {
@@ -128,7 +143,7 @@ test "in any window from 320 by 375, every journey can be read and picked by key
 test "where there's room, a pick stays in sight as its list is scrolled" {
   set_time_limit(120s)
   (width, height) = each((1280, 800), (1280, 585), (1024, 700))
-  tab = open_at(width, height, "{january_at_any_hour}&picks={trip_431}", [], false)
+  tab = open_at(width, height, link_to(january, picks: trip_431.outbound_first()), [], false)
   tab.scroll_by(css("#outbound .scroller"), 0.0, 1500.0)
   expect tab.bounding_box(css("#outbound li:first-child")).y < 0.0
   expect is_between(tab.bounding_box(css("#outbound .picked")), opening(tab, "outbound", height))
@@ -136,7 +151,13 @@ test "where there's room, a pick stays in sight as its list is scrolled" {
 
 test "the shortest list has room under its rulers for a row with three lines of notes" {
   set_time_limit(180s)
-  tab = open_at(832, 576, "/?trip=bos.syd.2027-03-22.2099-03-31", [trip_385], true)
+  tab = open_at(
+    832,
+    576,
+    link_to(search_for(:bos, :syd, "2027-03-22", "2099-03-31")),
+    [trip_385],
+    true,
+  )
   expect read_by_tabbing(tab, "outbound", 576) == tab.count(css("#outbound li"))
   expect tab.bounding_boxes(css("#outbound li")).any(it => it.height > 110.0)
 }

@@ -1,8 +1,12 @@
 import test_tabs { BrowserTab, css, open_tab, role, wait }
+import ./rules/steps { Counting }
 import ./driving {
-  early_lark, january_by_dinner, pick, picked, sunday_lark, tally, total, wants_dinner,
+  early_lark, evening_nonstop, january_by_dinner, link_to, midday_lark, pick, picked, saturday_lark,
+  sunday_lark, sunday_nonstop, tally, total, wants_dinner,
 }
-import ./rules/samples { figures }
+import ./rules/samples { a_day_there_and_dinner, both_days, figures, january, search_for }
+import ./rules/filters { Filters }
+import ./rules/weighing { Weighing }
 
 with test_tabs
 
@@ -70,14 +74,17 @@ test "pinning a step changes no pick, and the step shows that it's pinned" {
 }
 
 test "a link from before the steps opens as it did, counting all hours on its own days" {
-  tab = open_tab(january_by_dinner)
+  // This is january_by_dinner, letter for letter as the page wrote it then.
+  old_link =
+    "/?trip=bos.sfo.2027-01-15.2027-01-17&picks=&filters=0-1440.0-1440.0-1440.0-1080.any.n.n.24.any"
+  tab = open_tab(old_link)
   expect wants_dinner(tab) and tab.value("Least hours there") == "24"
   tab.click(opener)
   expect tab.texts(css(".options [aria-pressed=true]")) == ["All hours"]
   expect tab.texts(css(".options label")) == [earlier, later]
   expect not tab.is_checked(earlier) and not tab.is_checked(later)
   wait(1s)
-  expect tab.address() == january_by_dinner
+  expect tab.address() == old_link
 }
 
 test "waking hours decide the steps and outlast a reload, but pins and rows count all hours" {
@@ -128,7 +135,7 @@ test "a step on another date is marked, and choosing it moves the search but no 
 
   tab.click("Choose the $356 trip")
   expect tab.value("Leave on") == "2027-01-14" and tab.value("Be home on") == "2027-01-17"
-  expect picked(tab) == ["Thu 06:25 → Thu 11:26", "Sat 19:30 → Sun 05:47"]
+  expect picked(tab) == ["Thu 06:25 → Thu 11:26", saturday_lark]
   expect total(tab) == "Round trip $356"
   expect tab.value("Most to pay, in $") == "360" and wants_dinner(tab)
 }
@@ -162,7 +169,7 @@ test "the day boxes outlast a reload, and neither they nor a pin change the list
 }
 
 test "her first side stays first, even if the step's dates leave that pick behind" {
-  tab = open_tab("{january_by_dinner}&steps=all_hours.y.y")
+  tab = open_tab(link_to(january, a_day_there_and_dinner, weighing: both_days))
   pick(tab, "outbound", early_lark)
   pick(tab, "inbound", sunday_lark)
   tab.click(opener)
@@ -174,7 +181,7 @@ test "her first side stays first, even if the step's dates leave that pick behin
 
 test "a pick that's set aside isn't kept, and doesn't make its side first" {
   tab = open_tab(january_by_dinner)
-  pick(tab, "outbound", "Fri 17:50 → Fri 21:31")
+  pick(tab, "outbound", evening_nonstop)
   tab.type("Most to pay, in $", "430")
   tab.click(opener)
   expect tab.texts(css(".options label")) == [earlier, later] and steps(tab) == january_steps[..3]
@@ -217,15 +224,15 @@ test "the verdict doesn't mention saving nothing" {
 test "nor does it mention gaining nothing" {
   set_time_limit(120s)
   tab = open_tab(january_by_dinner)
-  pick(tab, "outbound", "Fri 11:45 → Fri 16:56")
+  pick(tab, "outbound", midday_lark)
   pick(tab, "inbound", "Sat 19:30 → Sun 12:37")
   tab.click(opener)
   expect tab.texts(css(".verdict b")) == ["With the $385 step, you'd save $4."]
 }
 
 test "the chart draws each step and her trip to scale, and picks out the best value" {
-  // She has picked the nonstops at 17:50 on Friday and 08:05 on Sunday, which give 34h 34m.
-  tab = open_tab(january_by_dinner.replace("picks=", "picks=130.20835_121.20833"))
+  // Her two nonstops give 34h 34m.
+  tab = open_tab(link_to(january, a_day_there_and_dinner, [sunday_nonstop, evening_nonstop]))
   tab.set_reduced_motion(true)
   tab.click(opener)
   tab.click("Keep my return")
@@ -262,13 +269,15 @@ test "the steps can be opened, weighed, pinned and chosen by keys alone" {
 }
 
 // No route had more steps in that week.
-const twenty_steps = "/?trip=del.ord.2027-01-18.2027-01-22&steps=all_hours.y.y"
-  + "&filters=0-1440.0-1440.0-1440.0-1440.any.n.n.0.any"
+fn twenty_steps(counting: Counting) -> Text {
+  search = search_for(:del, :ord, "2027-01-18", "2027-01-22")
+  link_to(search, Filters {}, weighing: Weighing { ..both_days, counting })
+}
 
 test "Tab reaches every step of a long list, and keeps it in sight" {
   set_time_limit(120s)
   (width, height) = each((1280, 600), (320, 640))
-  tab = open_tab(twenty_steps)
+  tab = open_tab(twenty_steps(:all_hours))
   tab.resize(width, height)
   tab.click(opener)
   tab.press_in(later, "tab")
@@ -285,7 +294,7 @@ test "Tab reaches every step of a long list, and keeps it in sight" {
 
 test "at any width, the steps fit the window and hold their words" {
   set_time_limit(120s)
-  tab = open_tab(twenty_steps.replace("all_hours", "waking_hours"))
+  tab = open_tab(twenty_steps(:waking_hours))
   tab.click(css("#inbound li:first-child button"))
   tab.click(css("#outbound li:last-child button"))
   tab.click(opener)

@@ -10,6 +10,7 @@ import ./offers { Choices }
 import ./search { Search }
 import ./steps { Step }
 import ./timetable
+import ./weighing { Weighing }
 import ../words
 
 // Reads a date such as "2027-01-15".
@@ -43,10 +44,14 @@ pub const march = search_for(:bos, :sfo, "2027-03-05", "2027-03-07")
 // The filters that the page opens with, and the same with the dinner switch on.
 pub const a_day_there = Filters { min_hours_there: 24 }
 
-pub const a_day_there_and_dinner = Filters {
-  ..a_day_there,
-  inbound: LegHours { lands: hours(to: "18:00") },
+pub const a_day_there_and_dinner = with_return(lands: hours(to: "18:00"))
+
+// The filters that the page opens with, and these hours for the return.
+pub fn with_return(leaves: Hours = Hours {}, lands: Hours = Hours {}) -> Filters {
+  Filters { ..a_day_there, inbound: LegHours { leaves, lands } }
 }
+
+pub const both_days = Weighing { could_leave_earlier: true, could_be_home_later: true }
 
 // The journey whose row in one of a search's lists has times such as "Fri 17:50 → Fri 21:31".
 pub fn listed(search: Search, times: Str) -> Journey {
@@ -66,6 +71,14 @@ pub fn scheduled(from: Airport, leaves: Str, to: Airport) -> Flight {
 
 // How a pin names these flights, whether or not they make a trip.
 pub fn trip_id(out: [Flight], back: [Flight]) -> Text { "{id_of(out)}_{id_of(back)}" }
+
+// The id of a trip whose outbound waits far too long.
+pub fn three_days_in_new_york() -> Text {
+  trip_id(
+    [scheduled(:bos, "2027-01-15 05:30", :jfk), scheduled(:jfk, "2027-01-18 07:00", :sfo)],
+    [scheduled(:sfo, "2027-01-21 08:05", :bos)],
+  )
+}
 
 // Each step's price and time there, such as "$385 26h 34m".
 pub fn figures(steps: [Step]) -> List<Text> {

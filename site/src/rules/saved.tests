@@ -2,7 +2,7 @@ import ./airports { Airport }
 import ./brute_force { World, id_of }
 import ./filters { Filters }
 import ./picks { Board, Picks }
-import ./samples { day, scheduled, search_for, trip_id }
+import ./samples { day, scheduled, search_for, three_days_in_new_york, trip_id }
 import ./trips { Side }
 
 test "every journey is found again from its id" {
@@ -50,11 +50,7 @@ test "an id can't make a trip that the timetable doesn't allow" {
 }
 
 test "an id can't make a journey that the search wouldn't offer" {
-  three_days_in_new_york = trip_id(
-    [scheduled(:bos, "2027-01-15 05:30", :jfk), scheduled(:jfk, "2027-01-18 07:00", :sfo)],
-    [scheduled(:sfo, "2027-01-21 08:05", :bos)],
-  )
-  expect find_trip(three_days_in_new_york) is none
+  expect find_trip(three_days_in_new_york()) is none
 
   // Each of these breaks just one limit.
   (why, id) = each(

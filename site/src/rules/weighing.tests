@@ -1,7 +1,5 @@
-import ./samples { a_day_there_and_dinner, figures, january, listed, search_for }
+import ./samples { a_day_there_and_dinner, both_days, figures, january, listed, search_for }
 import ../words
-
-const both_days = Weighing { could_leave_earlier: true, could_be_home_later: true }
 
 fn times(step: Step) -> Text {
   "{words.times(step.trip.outbound)}, {words.times(step.trip.inbound)}"
