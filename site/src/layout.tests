@@ -107,31 +107,6 @@ test "the ribbon gives the stay and its nights their share of the trip" {
   expect minutes == [34.0 * 60.0 + 34.0, 540.0, 540.0]
 }
 
-test "in a narrow window, Tab doesn't take the focus behind the bottom bar" {
-  tab = open_tab("/")
-  tab.resize(700, 800)
-  tab.focus(css("#outbound li:first-child button"))
-  for _ in 0..5 {
-    tab.press("tab")
-    expect not tab.bounding_box(css(":focus .headline")).overlaps(tab.bounding_box(css(".dock")))
-  }
-}
-
-test "in every layout, nothing hides the times and price of the row that has the focus" {
-  set_time_limit(120s)
-  (width, height) = each((1280, 800), (900, 700), (700, 800), (640, 400), (390, 800))
-  tab = open_tab(link_to(picks: [sunday_nonstop, evening_nonstop]))
-  tab.click("Pin trip")
-  tab.resize(width, height)
-  tab.focus(css("#outbound li:first-child button"))
-  for step in 0..28 {
-    tab.press(if step < 14 { "tab" } else { "shift+tab" })
-    row = tab.bounding_box(css(":focus .headline"))
-    covers = tab.bounding_boxes(css(".dock, .toolbar, .rulers, .picked:not(:focus-within)"))
-    expect 0.0 <= row.y < F64(height) and not covers.any(it => it.overlaps(row))
-  }
-}
-
 test "on a small phone, the nearby days' dates don't run into each other" {
   tab = open_tab(link_to(search_for(:den, :ktm, "2027-03-12", "2027-03-20")))
   tab.resize(320, 640)

@@ -1,9 +1,9 @@
 // Every listed journey can be read and picked, by touch and by keyboard.
 import random
-import test_tabs { BoundingBox, BrowserTab, css, open_blank_tab }
+import test_tabs { BoundingBox, BrowserTab, css, open_blank_tab, open_tab }
 import ./driving {
   RoundTrip, early_lark, link_to, store_pins, three_months_away, times, total, trip_385, trip_407,
-  trip_431,
+  trip_431, trip_591,
 }
 import ./rules/samples { a_day_there, a_day_there_and_dinner, hours, january, search_for }
 import ./rules/filters { Filters, LegHours }
@@ -63,6 +63,15 @@ fn read_by_swiping(tab: BrowserTab, list: Str, height: Int) -> Int {
   }
 }
 
+// Whether this row's times and price are whole and uncovered. It has to have the focus, and rows
+// count from 0.
+fn shows_focused_row(tab: BrowserTab, list: Str, row: Int, height: Int) -> Bool {
+  headline = tab.bounding_box(css("#{list} li:nth-child({row + 1}) :focus .headline"))
+  covers = css(".dock, .toolbar, .rulers, :is(.picked, .partner):not(:focus-within)")
+  is_between(headline, opening(tab, list, height))
+    and not tab.bounding_boxes(covers).any(it => it.overlaps(headline))
+}
+
 // Tabs down a list and back up, and counts the rows whose times and price were whole and uncovered
 // whenever they had the focus.
 fn read_by_tabbing(tab: BrowserTab, list: Str, height: Int) -> Int {
@@ -72,15 +81,38 @@ fn read_by_tabbing(tab: BrowserTab, list: Str, height: Int) -> Int {
   for step in 0..2 * size - 1 {
     tab.press(if step < size { "tab" } else { "shift+tab" })
     row = if step < size { step } else { 2 * size - 2 - step }
-    headline = tab.bounding_box(css("#{list} li:nth-child({row + 1}) :focus .headline"))
-    covers = tab.bounding_boxes(css(".dock, :is(.picked, .partner):not(:focus-within)"))
-    if not is_between(headline, opening(tab, list, height))
-        or covers.any(it => it.overlaps(headline)) {
-      hidden.add(row)
-    }
+    if not shows_focused_row(tab, list, row, height) { hidden.add(row) }
   }
 
   size - hidden.size
+}
+
+test "in a narrow window, Tab doesn't take the focus behind the bottom bar" {
+  tab = open_tab("/")
+  tab.resize(700, 800)
+  tab.focus(css("#outbound li:first-child button"))
+  for row in 1..=5 {
+    tab.press("tab")
+    expect shows_focused_row(tab, "outbound", row, 800)
+  }
+}
+
+test "in every layout, nothing hides the times and price of the row that has the focus" {
+  set_time_limit(120s)
+  (width, height) = each((1280, 800), (900, 700), (700, 800), (640, 400), (390, 800))
+  tab = open_tab(link_to(picks: trip_591.return_first()))
+  tab.click("Pin trip")
+  tab.resize(width, height)
+  tab.focus(css("#outbound li:first-child button"))
+  for row in 1..=14 {
+    tab.press("tab")
+    expect shows_focused_row(tab, "outbound", row, height)
+  }
+
+  for row in reverse 0..14 {
+    tab.press("shift+tab")
+    expect shows_focused_row(tab, "outbound", row, height)
+  }
 }
 
 test "on a phone held sideways, a pick and a pin leave the rest of each list to read and pick" {
