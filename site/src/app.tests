@@ -2,8 +2,8 @@ import random
 import test_tabs { BrowserTab, css, open_tab, role }
 import ./rules/airports { Airport }
 import ./driving {
-  early_lark, evening_nonstop, january_by_dinner, link_to, morning_nonstop, pick, picked, prices,
-  red_eye, saturday_lark, sunday_lark, sunday_nonstop, tally, times, total,
+  early_lark, evening_nonstop, january_at_any_hour, january_by_dinner, link_to, morning_nonstop,
+  pick, picked, prices, red_eye, saturday_lark, sunday_lark, sunday_nonstop, tally, times, total,
 }
 import ./rules/samples { search_for }
 
@@ -88,6 +88,19 @@ test "leaving after the day home moves the whole trip, whatever was typed on the
 
   // The clocks go back during this red-eye, which takes as long as ever.
   expect tab.texts(css(".headline")).any(it => it.starts_with("Sat 22:40 → Sun 06:18 5h 38m"))
+}
+
+test "the whole trip moves from where it was when the day to leave got the focus" {
+  set_time_limit(120s)
+  (leaves_the_field, home_on, lowest) =
+    each((false, "2027-02-06", "$340"), (true, "2027-02-07", "$356"))
+  tab = open_tab(january_at_any_hour)
+  tab.type("Leave on", "2027-02-05")
+  expect tab.value("Be home on") == "2027-02-07" and total(tab) == "Trips from $376"
+
+  if leaves_the_field { tab.click(css("h1")) }
+  tab.type("Leave on", "2027-02-04")
+  expect tab.value("Be home on") == home_on and total(tab) == "Trips from {lowest}"
 }
 
 test "each list has its own order" {

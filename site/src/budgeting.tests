@@ -1,7 +1,7 @@
 import random
 import test_tabs { BrowserTab, css, open_tab, wait }
 import ./rules/link
-import ./driving { january_at_any_hour, link_to, list_sizes }
+import ./driving { january_at_any_hour, link_to, list_sizes, suggestions, total }
 import ./rules/samples { a_day_there, january }
 import ./rules/filters { Filters }
 
@@ -42,6 +42,26 @@ test "a slip leaves the most to pay as it was, and she's told until she mends it
 
   tab.type(field, "")
   expect not tab.is_visible(message) and list_sizes(tab) == (60, 55)
+}
+
+test "clearing the filters takes away the message about a slip" {
+  set_time_limit(120s)
+  tab = open_tab(link_to(january, Filters { ..a_day_there, budget: 440 }))
+  tab.type(field, "abc")
+  tab.press("tab")
+  expect tab.value(field) == "440" and tab.is_visible(message)
+
+  tab.click("Clear filters")
+  expect tab.value(field) == "" and not tab.is_visible(message)
+  expect list_sizes(tab) == (76, 76) and total(tab) == "Trips from $353"
+}
+
+test "a link's limit that she couldn't have typed is no slip of hers" {
+  tab = open_tab(link_to(january, Filters { ..a_day_there, budget: -5 }))
+  expect tab.value(field) == "-5" and suggestions(tab) == ["Pay more, from $385"]
+  tab.focus(field)
+  tab.press("tab")
+  expect tab.value(field) == "-5" and not tab.is_visible(message)
 }
 
 // Each slip begins as an amount that's understood, or ends as one.

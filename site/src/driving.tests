@@ -85,6 +85,8 @@ pub fn times(tab: BrowserTab, list: Str) -> List<Text> { tab.texts(css("#{list} 
 pub fn prices(tab: BrowserTab, list: Str) -> List<Text> { tab.texts(css("#{list} .price")) }
 pub fn picked(tab: BrowserTab) -> List<Text> { tab.texts(css(".picked .times")) }
 
+pub fn suggestions(tab: BrowserTab) -> List<Text> { tab.texts(css(".no-trips button")) }
+
 // The price in the bottom bar, such as "Trips from $371" or "Round trip $591".
 pub fn total(tab: BrowserTab) -> Text {
   [shown] = tab.texts(css(".total")) else panic("the bar has no price")

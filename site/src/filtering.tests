@@ -1,7 +1,7 @@
-import test_tabs { BrowserTab, css, open_tab }
+import test_tabs { css, open_tab }
 import ./driving {
   evening_nonstop, hours_set, link_to, list_sizes, morning_nonstop, pick, picked, red_eye,
-  sunday_nonstop, tally, toggle_dinner, total, wants_dinner,
+  suggestions, sunday_nonstop, tally, toggle_dinner, total, wants_dinner,
 }
 import ./rules/samples { a_day_there_and_dinner, hours, january, with_return }
 import ./rules/filters { Filters, LegHours }
@@ -62,6 +62,22 @@ test "the dinner switch and its slider follow each other" {
   expect tab.value("Land at BOS, latest") == "1440"
 }
 
+test "the dinner switch moves the end of her range for landing, and keeps its start" {
+  tab = open_tab(link_to(january, with_return(lands: hours("14:00", "20:00"))))
+  toggle_dinner(tab)
+  expect hours_set(tab) == ["14:00 to 18:00", "at least 24h"]
+  expect list_sizes(tab) == (30, 14) and total(tab) == "Trips from $395"
+  toggle_dinner(tab)
+  expect hours_set(tab) == ["from 14:00", "at least 24h"]
+}
+
+test "the dinner switch drops a start that's after dinner" {
+  tab = open_tab(link_to(january, with_return(lands: hours(from: "19:00"))))
+  toggle_dinner(tab)
+  expect hours_set(tab) == ["by 18:00", "at least 24h"]
+  expect list_sizes(tab) == (30, 33) and total(tab) == "Trips from $385"
+}
+
 test "a filter sets the later pick aside, and gives it back when it's loosened" {
   tab = open_tab("/")
   pick(tab, "inbound", red_eye)
@@ -92,13 +108,10 @@ test "when nothing fits, each way out has the price that it leads to" {
   tab = open_tab("/")
   tab.click("Nonstop")
   tab.type("Most to pay, in $", "400")
-  expect tab.texts(css(".no-trips button"))
-    == ["Allow more stops, from $371", "Pay more, from $450"]
+  expect suggestions(tab) == ["Allow more stops, from $371", "Pay more, from $450"]
   tab.click("Pay more, from $450")
   expect total(tab) == "Trips from $450" and tab.count(css(".no-trips")) == 0
 }
-
-fn suggestions(tab: BrowserTab) -> List<Text> { tab.texts(css(".no-trips button")) }
 
 // No return leaves San Francisco then.
 const small_hours = hours("01:00", "02:00")
@@ -139,19 +152,39 @@ test "the filters' button counts the return's hours once, dinner and all" {
   expect tab.is_visible("Filters (2)")
 }
 
+test "the filters' button counts every filter, and each leg's two ranges once" {
+  set_time_limit(120s)
+  every_filter = Filters {
+    outbound: LegHours { leaves: hours(from: "06:00"), lands: hours(to: "20:00") },
+    inbound: LegHours { leaves: hours(from: "06:00"), lands: hours(to: "18:00") },
+    max_stops: 1,
+    avoids_overnight: true,
+    needs_one_airline: true,
+    min_hours_there: 24,
+    budget: 600,
+  }
+
+  tab = open_tab(link_to(january, every_filter))
+  tab.resize(390, 800)
+  expect wants_dinner(tab)
+  tab.click("Filters (7)")
+  tab.click("Clear filters")
+  tab.click("See the journeys")
+  expect tab.is_visible("Filters (0)")
+}
+
 test "a way out has the lowest price that it allows, even if dearer picks were set aside" {
   tab = open_tab("/")
   tab.click("Nonstop")
   pick(tab, "inbound", sunday_nonstop)
   tab.type("Most to pay, in $", "300")
-  expect tab.texts(css(".no-trips button"))
-    == ["Pay more, from $450, or from $586 with your return"]
+  expect suggestions(tab) == ["Pay more, from $450, or from $586 with your return"]
 }
 
 test "a way out says what the picks that it brings back will cost" {
   tab = open_tab(link_to(picks: [sunday_nonstop, evening_nonstop]))
   tab.type("Most to pay, in $", "300")
-  expect tab.texts(css(".no-trips button")) == ["Pay more, from $371, or $591 with your picks"]
+  expect suggestions(tab) == ["Pay more, from $371, or $591 with your picks"]
 }
 
 test "whatever was picked, a way out ends with the price that the bar then has" {
@@ -167,7 +200,7 @@ test "whatever was picked, a way out ends with the price that the bar then has" 
   tab = open_tab(link_to(picks: picks))
   tab.click("Nonstop")
   tab.type(field, too_strict)
-  promised = last_price(tab.texts(css(".no-trips button"))[0])
+  promised = last_price(suggestions(tab)[0])
   tab.click(css(".no-trips button"))
   expect promised is not none and promised == last_price(total(tab))
 }

@@ -1,9 +1,10 @@
 import random
 import test_tabs { BrowserTab, css, in_row, open_tab }
 import ./driving {
-  RoundTrip, evening_nonstop, link_to, morning_nonstop, pick, picked, red_eye, store_ids,
-  store_pins, sunday_nonstop, toggle_dinner, total, trip_385, trip_407, trip_431, trip_455,
-  trip_591, wants_dinner,
+  RoundTrip, early_lark, evening_nonstop, hours_set, january_at_any_hour, link_to, midday_lark,
+  morning_nonstop, pick, picked, red_eye, saturday_lark, store_ids, store_pins, sunday_lark,
+  sunday_nonstop, toggle_dinner, total, trip_385, trip_407, trip_431, trip_455, trip_591,
+  wants_dinner,
 }
 import ./rules/samples { hours, january, three_days_in_new_york, with_return }
 
@@ -119,6 +120,37 @@ test "a pin outside her landing range turns the dinner switch off only if it mis
   tab.click(css(".pin .show", showing: price))
   expect tab.texts(css("p.reading"))[3..] == [landing, "Time there at least 24h"]
   expect wants_dinner(tab) == is_on and total(tab) == "Round trip {price}"
+}
+
+test "clicking a pin makes the return her first pick" {
+  set_time_limit(120s)
+  tab = open_tab(january_at_any_hour)
+  pick(tab, "outbound", early_lark)
+  pick(tab, "inbound", sunday_lark)
+  tab.click("Pin trip")
+  tab.click("What more money buys")
+  expect tab.is_checked("Keep my outbound")
+
+  tab.click("Close")
+  tab.click(css(".pin .show"))
+  expect total(tab) == "Round trip $431"
+  tab.click("What more money buys")
+  expect tab.is_checked("Keep my return")
+}
+
+test "closing the comparison changes nothing, but showing a pin from it lifts what it breaks" {
+  set_time_limit(120s)
+  tab = open_tab(link_to(january, with_return(lands: hours("08:00", "18:00"))))
+  store_pins(tab, [trip_385])
+  tab.click("Compare")
+  tab.click("Close")
+  expect tab.is_focused("Compare") and picked(tab).is_empty()
+  expect hours_set(tab) == ["08:00 to 18:00", "at least 24h"]
+
+  tab.click("Compare")
+  tab.click("Show")
+  expect picked(tab) == [midday_lark, saturday_lark] and total(tab) == "Round trip $385"
+  expect hours_set(tab) == ["by 18:00", "at least 24h"] and wants_dinner(tab)
 }
 
 test "two tabs share their pins, and neither undoes the other's change" {
