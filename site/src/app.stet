@@ -6,7 +6,6 @@ import widgets/toasts { ToastList }
 import widgets/tooltips { Tooltips }
 import ./finder
 import ./pins
-import ./rules/advice { filters_in_use }
 import ./rules/trips { Side }
 import ./views/budget_field
 import ./views/filter_panel { DinnerSwitch, FilterPanel }
@@ -88,7 +87,7 @@ view Lists() {
 view FilterButton() {
   var is_open = false
 
-  live in_use = filters_in_use(finder.filters)
+  live in_use = finder.filters.count_in_use()
 
   fn close() {
     @is_open = false

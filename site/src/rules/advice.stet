@@ -35,11 +35,6 @@ pub fn Concession.apply(self, filters: Filters) -> Filters {
   }
 }
 
-// How many filters she has set. A leg's hours count once, though the return's have two concessions.
-pub fn filters_in_use(filters: Filters) -> Int {
-  Concession.all.count(it => it != :hours_before_dinner and it.apply(filters) != filters)
-}
-
 // The concessions that would each make a trip possible, with its lowest price, cheapest first.
 pub fn ways_out(choices: Choices, filters: Filters) -> List<(Concession, Int)> {
   // Each price is the lowest of a real pair that passes the filters, once the concession is made.

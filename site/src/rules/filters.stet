@@ -7,6 +7,8 @@ import ./airlines { Airline }
 // A range of local times on any day, including both of its ends.
 pub data Hours { earliest: Int = 0, latest: Int = minutes_per_day } where earliest <= latest
 
+const any_time = Hours {}
+
 pub fn Hours.has(self, time: Time) -> Bool { @earliest <= time.minute_of_day() <= @latest }
 
 pub data LegHours { leaves: Hours = Hours {}, lands: Hours = Hours {} }
@@ -31,6 +33,23 @@ pub fn Filters.with_hours(self, side: Side, hours: LegHours) -> Filters {
     :outbound => Filters { ..self, outbound: hours }
     :inbound => Filters { ..self, inbound: hours }
   }
+}
+
+// A leg's two ranges count once.
+pub fn Filters.count_in_use(self) -> Int {
+  // The button never says that there are none while one is set.
+  claim (result == 0) == (self == Filters {})
+
+  are_set = [
+    @outbound != LegHours {},
+    @inbound != LegHours {},
+    @max_stops is not none,
+    @avoids_overnight,
+    @needs_one_airline,
+    @min_hours_there != 0,
+    @budget is not none,
+  ]
+  are_set.count(is_set => is_set)
 }
 
 // Whether a journey passes the filters that don't depend on its partner.
@@ -74,6 +93,8 @@ spec fn Filters.suits(self, journey: Journey, hours: LegHours) -> Bool {
     and not (@avoids_overnight and journey.has_overnight_wait())
 }
 
+// Dinner has no filter of its own. The switch is on whenever the return's range for landing ends by
+// then, so the switch and that slider can't disagree.
 pub const dinner_time = 18 * hour
 pub const by_dinner = Hours { latest: dinner_time }
 
@@ -118,12 +139,14 @@ pub fn Filters.lifted_for(self, trip: Trip) -> Filters {
     }
   }
 
+  is_in_time_for_dinner = by_dinner.has(trip.inbound.lands())
+  widest_landing = if @is_home_by_dinner() and is_in_time_for_dinner { by_dinner } else { any_time }
+
   var kept = self
-  kept.outbound.lift_for(trip.outbound)
-  kept.inbound.lift_for(trip.inbound)
-  if @is_home_by_dinner() and by_dinner.has(trip.inbound.lands()) and not kept.is_home_by_dinner() {
-    kept.inbound.lands = by_dinner
-  }
+  kept.outbound.leaves.widen_for(trip.outbound.leaves(), any_time)
+  kept.outbound.lands.widen_for(trip.outbound.lands(), any_time)
+  kept.inbound.leaves.widen_for(trip.inbound.leaves(), any_time)
+  kept.inbound.lands.widen_for(trip.inbound.lands(), widest_landing)
 
   stops = max(trip.outbound.stops(), trip.inbound.stops())
   if @max_stops is some(most) and stops > most { kept.max_stops = none }
@@ -137,9 +160,8 @@ pub fn Filters.lifted_for(self, trip: Trip) -> Filters {
   kept
 }
 
-fn LegHours.lift_for(edit self, journey: Journey) {
-  if not @leaves.has(journey.leaves()) { @leaves = Hours {} }
-  if not @lands.has(journey.lands()) { @lands = Hours {} }
+fn Hours.widen_for(edit self, time: Time, widest: Hours) {
+  if not @has(time) { self = widest }
 }
 
 type Filter = leaves(Side) | lands(Side) | stops | overnight | airline | stay | budget
