@@ -83,8 +83,8 @@ test "after any typing, the limit is what she meant, or else she's told and it's
   tab = open_tab(link_to(january, Filters { ..nonstop, budget: 440 }))
 
   // On a phone the field is in a sheet, and she can leave both at once.
-  way_out = ["tab", "escape", "See the journeys"][run % 3]
-  is_phone = way_out != "tab"
+  leaves_by = ["tab", "escape", "See the journeys"][run % 3]
+  is_phone = leaves_by != "tab"
   if is_phone { tab.resize(390, 800) }
 
   for _ in 0..6 {
@@ -104,10 +104,10 @@ test "after any typing, the limit is what she meant, or else she's told and it's
       ended_with = meant
     }
 
-    if way_out == "See the journeys" {
+    if leaves_by == "See the journeys" {
       tab.click(css("dialog .primary"))
     } else {
-      tab.press(way_out)
+      tab.press(leaves_by)
     }
 
     if ended_with is some(meant) { limit = meant }

@@ -104,7 +104,7 @@ test "a pick that was set aside doesn't come back once she has picked again" {
   expect picked(tab) == [evening_nonstop]
 }
 
-test "when nothing fits, each way out has the price that it leads to" {
+test "when nothing fits, each suggestion has the price that it leads to" {
   tab = open_tab("/")
   tab.click("Nonstop")
   tab.type("Most to pay, in $", "400")
@@ -117,7 +117,7 @@ test "when nothing fits, each way out has the price that it leads to" {
 const small_hours = hours("01:00", "02:00")
 const small_hours_and_dinner = with_return(leaves: small_hours, lands: hours(to: "18:00"))
 
-test "when her hours for the return leave nothing, there's a way out that keeps dinner" {
+test "when her hours for the return leave nothing, there's a suggestion that keeps dinner" {
   set_time_limit(120s)
   lands = each(hours(to: "18:00"), hours("08:00", "12:00"))
   tab = open_tab(link_to(january, with_return(leaves: small_hours, lands: lands)))
@@ -173,7 +173,7 @@ test "the filters' button counts every filter, and each leg's two ranges once" {
   expect tab.is_visible("Filters (0)")
 }
 
-test "a way out has the lowest price that it allows, even if dearer picks were set aside" {
+test "a suggestion has the lowest price that it allows, even if dearer picks were set aside" {
   tab = open_tab("/")
   tab.click("Nonstop")
   pick(tab, "inbound", sunday_nonstop)
@@ -181,13 +181,13 @@ test "a way out has the lowest price that it allows, even if dearer picks were s
   expect suggestions(tab) == ["Pay more, from $450, or from $586 with your return"]
 }
 
-test "a way out says what the picks that it brings back will cost" {
+test "a suggestion says what the picks that it brings back will cost" {
   tab = open_tab(link_to(picks: [sunday_nonstop, evening_nonstop]))
   tab.type("Most to pay, in $", "300")
   expect suggestions(tab) == ["Pay more, from $371, or $591 with your picks"]
 }
 
-test "whatever was picked, a way out ends with the price that the bar then has" {
+test "whatever was picked, a suggestion ends with the price that the bar then has" {
   set_time_limit(120s)
   picks: List<Text> = each(
     [],

@@ -20,6 +20,12 @@ pub fn Choices.with_journeys(self, side: Side, journeys: [Journey]) -> Choices {
   }
 }
 
+pub spec fn has_a_trip(choices: Choices, filters: Filters) -> Bool {
+  any outbound in choices.outbound {
+    any inbound in choices.inbound { filters.allow(Trip { outbound, inbound }) }
+  }
+}
+
 pub fn best_trip_with(
   side: Side,
   journey: Journey,

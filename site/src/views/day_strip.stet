@@ -1,5 +1,5 @@
 import ../finder
-import ../rules/advice { outlook_with }
+import ../rules/nearby_days { outlook_with }
 import ../rules/search { Search }
 import ../rules/trips { Side }
 import ../words
