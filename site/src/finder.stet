@@ -5,7 +5,7 @@ import widgets/toasts
 import ./rules/filters { Filters }
 import ./rules/journeys { Journey }
 import ./rules/link
-import ./rules/picks { Board, Picks }
+import ./rules/picks { Board }
 import ./rules/search { Search, next_weekend }
 import ./rules/trips { Side, Trip }
 import ./rules/weighing { Weighing }
@@ -61,26 +61,23 @@ pub fn pick(side: Side, journey: Journey) {
 
 pub fn unpick(side: Side) { @wanted.clear(side) }
 
-// The picks are set before the search, since other dates could set her first pick aside.
-pub fn choose(trip: Trip) {
-  @wanted = @board.picks.replaced_by(trip)
+// The three things that hand her a whole trip. If the return isn't put first, her first side stays.
+// A step always passes her filters, so it has none to lift.
+pub table TripSource | puts_return_first: Bool | lifts_filters: Bool {
+  step               | false                   | false
+  pin                | true                    | true
+  week               | false                   | true
+}
+
+// Moves the search to the trip's cities and dates, and picks both its journeys.
+pub fn take_trip(trip: Trip, source: TripSource) {
+  // The picks are read before the search changes, since other dates could set her first pick aside.
+  var picks = @board.picks.replaced_by(trip)
+  if source.puts_return_first { picks.first = :inbound }
+  @wanted = picks
   @search = Search.of_trip(trip)
-}
 
-pub fn show(trip: Trip) {
-  @search = Search.of_trip(trip)
-  @wanted = Picks { outbound: trip.outbound, inbound: trip.inbound }
-  make_room_for(trip)
-}
-
-// Unlike a step, another week's trip may break her filters.
-pub fn move_to(trip: Trip) {
-  choose(trip)
-  make_room_for(trip)
-}
-
-fn make_room_for(trip: Trip) {
-  if not @filters.allow(trip) {
+  if source.lifts_filters and not @filters.allow(trip) {
     @filters = @filters.lifted_for(trip)
     toasts.show("The filters that ruled that trip out have been lifted.")
   }

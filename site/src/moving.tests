@@ -1,5 +1,8 @@
 import test_tabs { BrowserTab, css, open_tab, role, wait }
-import ./driving { early_lark, hours_set, january_by_dinner, link_to, midday_lark, pick, picked, saturday_lark, sunday_lark, total, trip_431, wants_dinner }
+import ./driving {
+  early_lark, hours_set, january_by_dinner, link_to, midday_lark, pick, picked, saturday_lark,
+  sunday_lark, total, trip_431, wants_dinner,
+}
 import ./rules/samples { hours, search_for, with_return }
 
 with test_tabs

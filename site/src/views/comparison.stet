@@ -36,7 +36,7 @@ pub view Comparison(trips: List<Trip>, on.close) {
     data_table.table(@rows, row => row.id, @columns, default_sort: "price", is_paged: false)
 
   fn show(trip: Trip) {
-    finder.show(trip)
+    finder.take_trip(trip, :pin)
     on.close()
   }
 

@@ -28,7 +28,7 @@ view StepsDialog(on.close) {
   live better = if @own is some(own) { improvement_on(own, @steps) } else { none }
 
   fn choose(trip: Trip) {
-    finder.choose(trip)
+    finder.take_trip(trip, :step)
     on.close()
   }
 
