@@ -1,14 +1,12 @@
 import icons { Icon }
 import site
-import widgets/dialog { Sheet }
 import widgets/tabs { Panel, Tabs }
 import widgets/toasts { ToastList }
 import widgets/tooltips { Tooltips }
 import ./finder
 import ./pins
 import ./rules/trips { Side }
-import ./views/budget_field
-import ./views/filter_panel { DinnerSwitch, FilterPanel }
+import ./views/filter_panel { DinnerSwitch, FilterPanel, FilterSheet }
 import ./views/journey_list { JourneyList }
 import ./views/no_trips { NoTrips }
 import ./views/pin_board { PinBoard }
@@ -89,20 +87,8 @@ view FilterButton() {
 
   live in_use = finder.filters.count_in_use()
 
-  fn close() {
-    @is_open = false
-    budget_field.put_away()
-  }
-
   <button on.click={@is_open = true}>
     <Icon name={icons.sliders_horizontal}/>"Filters ({@in_use})"
   </button>
-  if @is_open {
-    <Sheet side={:right} aria-label="Filters" on.close={close()}>
-      <FilterPanel/>
-      <button class="primary" on.click={close()}>
-        if finder.lowest_price is none { "No trip fits. See why" } else { "See the journeys" }
-      </button>
-    </Sheet>
-  }
+  if @is_open { <FilterSheet on.close={@is_open = false}/> }
 }

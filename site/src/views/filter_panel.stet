@@ -1,3 +1,4 @@
+import widgets/dialog { Sheet }
 import widgets/range_slider { Range, Slider }
 import ../finder { filter_by }
 import ../rules/clock { minutes_per_day }
@@ -87,6 +88,20 @@ pub view FilterPanel() {
       "Clear filters"
     </button>
   </div>
+}
+
+pub view FilterSheet(on.close) {
+  fn close() {
+    on.close()
+    budget_field.reset_and_warn_if_misread()
+  }
+
+  <Sheet side={:right} aria-label="Filters" on.close={close()}>
+    <FilterPanel/>
+    <button class="primary" on.click={close()}>
+      if finder.lowest_price is none { "No trip fits. See why" } else { "See the journeys" }
+    </button>
+  </Sheet>
 }
 
 view LegFilters(side: Side) {

@@ -9,9 +9,8 @@ import ../rules/search { Search, last_day }
 pub view SearchForm() {
   var home = finder.search.home
   var destination = finder.search.destination
-  var leave_on: time.Date? = none
-  var home_on: time.Date? = none
-  var last_seen: Search? = none
+  var leave_on: time.Date? = time.Date.from_day_number(finder.search.leave_day)
+  var home_on: time.Date? = time.Date.from_day_number(finder.search.home_day)
 
   // How things stood when the field that has the focus got it.
   var search_before = finder.search
@@ -19,13 +18,13 @@ pub view SearchForm() {
 
   live typed = as_search(@home, @destination, @leave_on, @home_on)
   live problem: Text? = if @typed is some(typed) { typed.problem() } else { "Fill in both dates." }
+  live meant = if @typed is some(typed) and @problem is none { typed } else { @search_before }
 
   task follow_the_search {
     restart on finder.search
 
-    // A change that this form made mustn't overwrite what's being typed.
-    if @last_seen == finder.search { return }
-    @last_seen = finder.search
+    // If the fields already mean this search, she entered it, and they mustn't be overwritten.
+    if @meant == finder.search { return }
     (@home, @destination) = (finder.search.home, finder.search.destination)
     @leave_on = time.Date.from_day_number(finder.search.leave_day)
     @home_on = time.Date.from_day_number(finder.search.home_day)
@@ -35,11 +34,7 @@ pub view SearchForm() {
     (@search_before, @home_on_before) = (finder.search, @home_on)
   }
 
-  fn apply() {
-    next = if @typed is some(typed) and @problem is none { typed } else { @search_before }
-    @last_seen = next
-    finder.look_for(next)
-  }
+  fn apply() { finder.look_for(@meant) }
 
   // Leaving after the day home moves the whole trip.
   fn apply_leave_on() {
