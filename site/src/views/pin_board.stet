@@ -25,7 +25,11 @@ view Pin(trip: Trip) {
   live is_shown = finder.board.picks.trip() == trip
 
   <li class="pin" class.shown={@is_shown}>
-    <button class="plain show" aria-current={if @is_shown { "true" }} on.click={finder.take_trip(trip, :pin)}>
+    <button
+      class="plain show"
+      aria-current={if @is_shown { "true" }}
+      on.click={finder.take_trip(trip, :pin)}
+    >
       <b>"{words.duration(trip.minutes_there())} there · {words.dollars(trip.price())} "</b>
       <small>
         if Search.of_trip(trip) != finder.search {

@@ -59,7 +59,11 @@ pub view TripBar() {
     </div>
   </div>
   if @shows_itinerary and @trip is some(trip) {
-    <Itinerary trip={trip} on.move={finder.take_trip(value, :week)} on.close={@shows_itinerary = false}/>
+    <Itinerary
+      trip={trip}
+      on.move={finder.take_trip(value, :week)}
+      on.close={@shows_itinerary = false}
+    />
   }
 }
 
