@@ -1,4 +1,5 @@
 @import "stet/look";
+@import "./reach.css";
 
 @palette { color: #c2491d; gray: warm }
 
@@ -13,7 +14,7 @@
 }
 
 @media (width < 52rem) {
-  :root { --row-padding: 0.6rem; --gutter: 1.8rem; --toolbar-height: 3.25rem; }
+  :root { --row-padding: 0.6rem; --gutter: 1.8rem; }
 }
 
 body { background: var(--paper); }

@@ -68,23 +68,9 @@ main { display: flex; gap: 1rem; padding: 0.85rem 1.25rem; }
   .masthead { padding-inline: 0.75rem; }
   main { display: flex; flex-direction: column; gap: 0; padding: 0.5rem 0.5rem 0.85rem; }
   .controls > :global(*) { flex: auto; }
-  .toolbar { position: sticky; top: 0; z-index: 5; height: var(--toolbar-height); background: var(--paper); }
+  .toolbar, .dock { background: var(--paper); }
   .lists { grid-template-columns: minmax(0, 1fr); }
   .front-outbound :global(#inbound), .front-inbound :global(#outbound) { display: none; }
-  /* This keeps whatever has the focus clear of the toolbar, the rulers and the dock. */
-  .lists :global(:is(button, select)) { scroll-margin-block: 6.25rem 12rem; }
-  .dock { position: sticky; bottom: 0; z-index: 5; background: var(--paper); }
-}
-
-/* In a short window the rulers scroll away, which leaves room for a row above the dock. */
-@media (width < 52rem) and (height < 28rem) {
-  .lists :global(.rulers) { position: static; }
-  .lists :global(:is(button, select)) { scroll-margin-block-start: var(--toolbar-height); }
-}
-
-/* So does the toolbar where the rows and the dock are at their tallest. */
-@media (width < 23rem) and (height < 28rem) {
-  .toolbar { position: static; }
 }
 
 /* The smallest phones give up some room here, so that the first journey is in sight. */

@@ -1,6 +1,9 @@
 // These need a real layout or real fields, so they run in Chromium.
 import test_tabs { css, open_blank_tab, open_tab, role }
-import ./driving { RoundTrip, evening_nonstop, link_to, pick, prices, red_eye, store_pins, sunday_nonstop, tally, three_months_away, trip_455, trip_591 }
+import ./driving {
+  RoundTrip, evening_nonstop, link_to, pick, prices, red_eye, store_pins, sunday_nonstop, tally,
+  three_months_away, trip_455, trip_591,
+}
 import ./rules/samples { figures, search_for }
 
 with test_tabs

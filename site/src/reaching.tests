@@ -1,7 +1,10 @@
 // Every listed journey can be read and picked, by touch and by keyboard.
 import random
 import test_tabs { BoundingBox, BrowserTab, css, open_blank_tab, open_tab }
-import ./driving { RoundTrip, early_lark, link_to, store_pins, three_months_away, times, total, trip_385, trip_407, trip_431, trip_591 }
+import ./driving {
+  RoundTrip, early_lark, link_to, store_pins, three_months_away, times, total, trip_385, trip_407,
+  trip_431, trip_591,
+}
 import ./rules/samples { a_day_there, a_day_there_and_dinner, hours, january, search_for }
 import ./rules/filters { Filters, LegHours }
 
@@ -188,5 +191,8 @@ test "the shortest list has room under its rulers for a row with three lines of 
     true,
   )
   expect read_by_tabbing(tab, "outbound", 576) == tab.count(css("#outbound li"))
-  expect tab.bounding_boxes(css("#outbound li")).any(it => it.height > 110.0)
+
+  // reach.css counts on this being its --tallest-row-height, which is 7rem or 112 pixels.
+  tallest = tab.bounding_boxes(css("#outbound li")).map(it => it.height).max() else panic("no rows")
+  expect 110.0 < tallest < 113.0
 }

@@ -33,32 +33,17 @@ h2 small {
 select { grid-area: 1 / 2 / 3; font-size: 0.82rem; }
 
 .scroller {
-  --rulers-height: 2.85rem;
   position: relative;
   flex: 1;
   min-height: 0.5rem;
   overflow-y: auto;
-  scroll-padding-block-start: var(--rulers-height);
   scrollbar-width: thin;
 }
 
-/* There's always room for the rulers and the tallest row, and more where the page has to scroll anyway. */
-@media (width >= 52rem) {
-  .with-rows { container: rows / size; min-height: 10rem; }
-
-  @media (height < 36rem) {
-    .with-rows { min-height: 12.5rem; }
-  }
-}
-
 .rulers {
-  position: sticky;
-  top: 0;
-  z-index: 3;
   display: grid;
   align-content: center;
   gap: 2px;
-  height: var(--rulers-height);
   padding-inline: var(--row-padding);
   border-bottom: 1px solid var(--border);
   background: var(--card);
@@ -82,7 +67,6 @@ ul { margin: -1px 0 0; padding: 0; list-style: none; }
 @media (width < 52rem) {
   .leg { overflow: clip; }
   .scroller { overflow: visible; }
-  .rulers { top: var(--toolbar-height); }
   h2 { grid-column: 1 / -1; }
   select { grid-area: 2 / 2; }
 }

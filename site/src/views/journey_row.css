@@ -1,3 +1,4 @@
+/* reach.css relies on how tall a row is, so change it there too if you change it here. */
 li {
   --row-background: var(--card);
   margin: 0;
@@ -5,7 +6,7 @@ li {
   background: var(--row-background);
   /* Laying out the rows that are out of sight took most of the time as a slider moved. */
   content-visibility: auto;
-  contain-intrinsic-block-size: auto 4.8rem;
+  contain-intrinsic-block-size: auto var(--usual-row-height);
 }
 
 li:hover { --row-background: var(--muted); }
@@ -18,18 +19,6 @@ li.picked {
 li.partner {
   --row-background: var(--success-soft);
   box-shadow: inset 4px 0 var(--success-mark), 0 0 10px #0002;
-}
-
-/* A pick or a partner stays in sight however far its list is scrolled or reordered, but only in a
-   list that has room for another row beside it. A list never has both. */
-@container rows (height >= 17rem) {
-  li.picked, li.partner { position: sticky; inset-block: var(--rulers-height) 0; z-index: 1; }
-
-  /* The row that has the focus stops clear of a pick. A partner may come later, so it goes behind.
-     Without :focus, or with ~ in place of the class, every row was restyled as a slider moved. */
-  .journey:focus { scroll-margin-block: 0 5rem; }
-  .below-pick .journey:focus { scroll-margin-block: 7.25rem 0; }
-  li:not(.picked):focus-within { position: relative; z-index: 2; }
 }
 
 .match { overflow: hidden; font-size: 0.72rem; font-weight: 700; text-overflow: ellipsis; color: var(--success); }
@@ -69,7 +58,6 @@ li:hover .tick-box { border-color: var(--primary); }
 small { font-size: 0.75rem; font-weight: 400; color: var(--muted-foreground); }
 .other-day { font-weight: 700; color: var(--primary-text); }
 .takes { font-size: 0.85rem; color: var(--muted-foreground); }
-.badge { align-self: center; }
 .price { margin-inline-start: auto; font-size: 1.1rem; font-weight: 700; }
 
 .notes {

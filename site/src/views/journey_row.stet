@@ -27,6 +27,10 @@ task forget_a_row_that_has_gone {
 
 // One journey, and the lowest price of a round trip with it. `offer` is the trip that has that
 // price.
+//
+// A pick sticks to the top of its list once it has scrolled past, so reach.css has the rows below
+// it leave room for that. They're told by `is_below_pick`, since a selector that found them was
+// slow.
 pub view JourneyRow(side: Side, offer: Trip, axis: Axis, is_below_pick: Bool, on.choose) {
   live journey = offer.leg(side)
   live is_picked = finder.board.picks.on(side) == @journey
