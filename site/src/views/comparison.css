@@ -1,5 +1,4 @@
 .comparison { width: 72rem; max-width: calc(100vw - 1.5rem); }
-header { display: flex; align-items: center; justify-content: space-between; }
 
 .outline { display: grid; gap: 0.25rem; width: 100%; padding-block: 0.3rem; }
 .ends { display: flex; flex-wrap: wrap; justify-content: space-between; column-gap: 1rem; font-weight: 600; }

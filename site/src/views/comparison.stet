@@ -1,11 +1,11 @@
 import fields
-import icons { Icon }
 import extra/data_table { Table, actions_column, column }
 import widgets/dialog { Dialog }
 import ../finder
 import ../rules/axis { Axis }
 import ../rules/trips { Trip }
 import ../words
+import ./dialog_header { DialogHeader }
 import ./timeline { Ribbon }
 
 // What the table sorts by. The times are in minutes.
@@ -41,12 +41,7 @@ pub view Comparison(trips: List<Trip>, on.close) {
   }
 
   <Dialog class="comparison" aria-label="Compare pinned trips" on.close={on.close()}>
-    <header>
-      <h2>"Your pinned trips"</h2>
-      <button class="ghost icon" aria-label="Close" on.click={on.close()}>
-        <Icon name={icons.x}/>
-      </button>
-    </header>
+    <DialogHeader title="Your pinned trips" on.close={on.close()}/>
     <Table table={@table} label="Pinned trips" style.max-height="65vh">
       view cell(row, field) {
         trip = trips.first_where(it => it.id() == row.id) else return

@@ -1,5 +1,8 @@
 .itinerary { width: 52rem; max-width: calc(100vw - 1.5rem); }
-header { display: flex; flex-wrap: nowrap; align-items: center; justify-content: space-between; gap: 1rem; }
+
+/* Two cities can make a long title, which wraps beside the Close button. */
+.cities { flex-wrap: nowrap; gap: 1rem; }
+
 h3 { margin-bottom: 0.6rem; }
 small { font-size: 0.78rem; font-weight: 400; color: var(--muted-foreground); }
 

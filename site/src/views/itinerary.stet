@@ -1,4 +1,3 @@
-import icons { Icon }
 import widgets/dialog { Dialog }
 import ../rules/airports { Airport }
 import ../rules/clock { Time }
@@ -6,15 +5,15 @@ import ../rules/journeys { Journey, Wait }
 import ../rules/trips { Side, Trip }
 import ../rules/weeks { Week }
 import ../words
+import ./dialog_header { DialogHeader }
 
 pub view Itinerary(trip: Trip, on.move: Trip, on.close) {
   <Dialog class="itinerary" aria-label="Itinerary" on.close={on.close()}>
-    <header>
-      <h2>"{trip.outbound.from().city} to {trip.outbound.to().city} and back"</h2>
-      <button class="ghost icon" aria-label="Close" on.click={on.close()}>
-        <Icon name={icons.x}/>
-      </button>
-    </header>
+    <DialogHeader
+      class="cities"
+      title="{trip.outbound.from().city} to {trip.outbound.to().city} and back"
+      on.close={on.close()}
+    />
     <div class="weeks" role="group" aria-label="The same flights in another week">
       for week in Week.all {
         <WeekButton week={week} trip={trip} on.move={on.move(value)}/>

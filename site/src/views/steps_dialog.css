@@ -3,7 +3,6 @@
 
 /* Its top stays put, so that the choices don't move as the steps come and go. */
 .steps { width: 66rem; max-width: calc(100vw - 1rem); max-height: calc(100dvh - 2rem); margin-top: 1rem; }
-header { display: flex; align-items: center; justify-content: space-between; }
 .options { display: flex; flex-wrap: wrap; align-items: center; gap: 0.5rem 1.25rem; }
 .options label { font-weight: 400; }
 .summary { color: var(--muted-foreground); }

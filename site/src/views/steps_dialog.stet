@@ -6,6 +6,7 @@ import ../rules/steps { Counting, Step, improvement_on }
 import ../rules/trips { Trip }
 import ../rules/weighing { Weighing }
 import ../words
+import ./dialog_header { DialogHeader }
 import ./step_chart { StepChart }
 import ./step_table { StepTable }
 
@@ -33,12 +34,7 @@ view StepsDialog(on.close) {
   }
 
   <Dialog class="steps" aria-label="What more money buys" on.close={on.close()}>
-    <header>
-      <h2>"What more money buys"</h2>
-      <button class="ghost icon" aria-label="Close" on.click={on.close()}>
-        <Icon name={icons.x}/>
-      </button>
-    </header>
+    <DialogHeader title="What more money buys" on.close={on.close()}/>
     <Options keeps_pick={edit @keeps_pick}/>
     <div role="status">
       <p class="summary">
