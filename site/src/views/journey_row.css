@@ -70,8 +70,7 @@ small { font-size: 0.75rem; font-weight: 400; color: var(--muted-foreground); }
 
 .together { margin-inline-start: auto; text-align: end; }
 .there { margin-inline-end: 0.2rem; white-space: nowrap; font-weight: 600; color: var(--foreground); }
-.pairing { white-space: nowrap; }
-.overnight { white-space: nowrap; font-weight: 600; color: var(--night-ink); }
+.pairing, .route :global(.overnight) { white-space: nowrap; }
 .saving { font-weight: 700; color: var(--success); }
 
 @media (width < 52rem) {

@@ -5,6 +5,7 @@ import ../rules/clock { Time }
 import ../rules/journeys { Journey }
 import ../rules/trips { Side, Trip }
 import ../words
+import ./route { Route }
 import ./timeline { Track }
 
 // The row that has the pointer or the focus, and the journey in the other list that gives its
@@ -67,10 +68,7 @@ pub view JourneyRow(side: Side, offer: Trip, axis: Axis, is_below_pick: Bool, on
       </span>
       <Track axis={axis} journey={@journey}/>
       <span class="notes">
-        <span class="route">
-          "{words.airlines(@journey)} · {words.stops(@journey)}"
-          if @journey.has_overnight_wait() { <span class="overnight">" · overnight"</span> }
-        </span>
+        <span class="route"><Route journey={@journey}/></span>
         <span class="together">
           <span class="there">"{words.duration(offer.minutes_there())} there"</span>
           " "

@@ -3,7 +3,6 @@ small { display: block; font-size: 0.75rem; font-weight: 400; color: var(--muted
 .better { font-weight: 700; color: var(--success); }
 :global(tr):has(.better) { --row-background: var(--success-soft); }
 .other-date { display: block; width: fit-content; white-space: normal; }
-.overnight { font-weight: 600; color: var(--night-ink); }
 
 .uses { display: flex; gap: 0.4rem; }
 .uses button { width: 4rem; padding-inline: 0; }

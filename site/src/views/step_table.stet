@@ -6,6 +6,7 @@ import ../rules/search { Search }
 import ../rules/steps { Extra, Step, extra_at }
 import ../rules/trips { Side, Trip }
 import ../words
+import ./route { Route }
 
 pub data Place { id: Text, at: Int }
 pub Place is fields.Fields
@@ -65,10 +66,7 @@ view Way(side: Side, trip: Trip) {
       <span class="badge warning other-date">"Other date: {words.date(day)} "</span>
     }
     "{words.times(journey)} "
-    <small>
-      "{words.airlines(journey)} · {words.stops(journey)}"
-      if journey.has_overnight_wait() { <span class="overnight">" · overnight"</span> }
-    </small>
+    <small><Route journey={journey}/></small>
   </p>
 }
 

@@ -1,0 +1,1 @@
+.overnight { font-weight: 600; color: var(--night-ink); }
