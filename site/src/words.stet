@@ -3,7 +3,7 @@ import time
 import ./rules/clock { Time, hour, minutes_per_day, weekday }
 import ./rules/filters { Hours }
 import ./rules/journeys { Flight, Journey, Wait }
-import ./rules/trips { Side, Trip }
+import ./rules/trips { Side, Trip, waking_ends, waking_starts }
 
 const weekdays = ["Monday", "Tuesday", "Wednesday", "Thursday", "Friday", "Saturday", "Sunday"]
 const months = ["Jan", "Feb", "Mar", "Apr", "May", "Jun", "Jul", "Aug", "Sep", "Oct", "Nov", "Dec"]
@@ -32,6 +32,8 @@ pub fn hours(range: Hours) -> Text {
     (true, true) => "{earliest} to {latest}"
   }
 }
+
+pub const waking_hours_note = "Waking hours are those from {time_of_day(waking_starts)} to {time_of_day(waking_ends)} at the destination."
 
 pub fn duration(minutes: Int) -> Text {
   if minutes < hour { return "{minutes}m" }
@@ -104,6 +106,7 @@ pub fn wait(stop: Wait) -> Text {
 }
 
 expect [0, 45, 60, 65, 2820].map(duration) == ["0m", "45m", "1h", "1h 05m", "47h"]
+expect waking_hours_note == "Waking hours are those from 07:00 to 22:00 at the destination."
 expect date(20_835) == "Sun 17 Jan"
 expect dollars(1250) == "$1,250"
 expect [-480, 0, 345].map(utc_offset) == ["UTC−8", "UTC", "UTC+5:45"]

@@ -22,6 +22,32 @@ fn figures(trip: Trip) -> Figures {
   }
 }
 
+// The columns that have a figure, each named for its field in Figures.
+table Measure | is_more_better: Bool {
+  there       | true
+  waking      | true
+  traveling   | false
+  price       | false
+}
+
+fn Figures.get(self, measure: Measure) -> Int {
+  match measure {
+    :there => @there
+    :waking => @waking
+    :traveling => @traveling
+    :price => @price
+  }
+}
+
+fn Figures.beats(self, other: Figures, measure: Measure) -> Bool {
+  (ours, theirs) = (@get(measure), other.get(measure))
+  if measure.is_more_better { ours > theirs } else { ours < theirs }
+}
+
+fn Figures.written(self, measure: Measure) -> Text {
+  if measure == :price { words.dollars(@price) } else { words.duration(@get(measure)) }
+}
+
 pub view Comparison(trips: List<Trip>, on.close) {
   live columns = [
     column("trip", "Trip", cell_class: "wrap", has_data: false),
@@ -45,30 +71,18 @@ pub view Comparison(trips: List<Trip>, on.close) {
     <Table table={@table} label="Pinned trips" style.max-height="65vh">
       view cell(row, field) {
         trip = trips.first_where(it => it.id() == row.id) else return
-        match field {
-          "trip" => <Outline trip={trip} axis={Axis.to_compare(trip, trips)}/>
-          "there" => <span class="figure" class.best={@rows.all(it => it.there <= row.there)}>
-            {words.duration(row.there)}
+        if Measure.from_name(field) is some(measure) {
+          <span class="figure" class.best={not @rows.any(it => it.beats(row, measure))}>
+            {row.written(measure)}
           </span>
-          "waking" => <span class="figure" class.best={@rows.all(it => it.waking <= row.waking)}>
-            {words.duration(row.waking)}
-          </span>
-          "traveling" => <span
-            class="figure"
-            class.best={@rows.all(it => it.traveling >= row.traveling)}
-          >
-            {words.duration(row.traveling)}
-          </span>
-          "price" => <span class="figure" class.best={@rows.all(it => it.price >= row.price)}>
-            {words.dollars(row.price)}
-          </span>
-          else => <button class="small" on.click={show(trip)}>"Show"</button>
+        } else if field == "trip" {
+          <Outline trip={trip} axis={Axis.to_compare(trip, trips)}/>
+        } else {
+          <button class="small" on.click={show(trip)}>"Show"</button>
         }
       }
     </Table>
-    <p class="key">
-      "Waking hours are those from 07:00 to 22:00 at the destination. The best figure in each column is in bold."
-    </p>
+    <p class="key">"{words.waking_hours_note} The best figure in each column is in bold."</p>
   </Dialog>
 }
 

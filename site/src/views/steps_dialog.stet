@@ -42,9 +42,7 @@ view StepsDialog(on.close) {
           "No trip fits these days and filters, so there are no steps."
         } else {
           "{@steps.size.with_noun("trip isn't", "trips aren't")} beaten on both price and time there."
-          if finder.weighing.counting == :waking_hours {
-            " Waking hours are those from 07:00 to 22:00 at the destination."
-          }
+          if finder.weighing.counting == :waking_hours { " {words.waking_hours_note}" }
         }
       </p>
       if @own is some(own) { <Verdict own={own} better={@better}/> }
