@@ -2,12 +2,29 @@ import random
 import test_tabs { BrowserTab, css, open_tab, role }
 import ./rules/airports { Airport }
 import ./driving {
-  early_lark, evening_nonstop, january_at_any_hour, january_by_dinner, link_to, morning_nonstop,
-  pick, picked, prices, red_eye, saturday_lark, sunday_lark, sunday_nonstop, tally, times, total,
+  early_lark, evening_nonstop, january_at_any_hour, january_by_dinner, link_to, list_sizes,
+  morning_nonstop, pick, picked, prices, red_eye, saturday_lark, sunday_lark, sunday_nonstop, tally,
+  times, total,
 }
 import ./rules/samples { search_for }
 
 with test_tabs
+
+fn stay(tab: BrowserTab) -> List<Text> { tab.texts(css(".stay p")) }
+
+test "README.md's example runs as shown" {
+  set_time_limit(120s)
+  tab = open_tab("/")
+  tab.type("Leave on", "2027-01-15")
+  tab.type("Be home on", "2027-01-17")
+  tab.click("Home by Sunday dinner Land by 18:00")
+  expect list_sizes(tab) == (30, 33) and total(tab) == "Trips from $385"
+
+  pick(tab, "inbound", sunday_lark)
+  expect prices(tab, "outbound")[..2] == ["$427", "$431"]
+  pick(tab, "outbound", early_lark)
+  expect stay(tab) == ["42h 19m in San Francisco"] and total(tab) == "Round trip $431"
+}
 
 test "each row has its lowest price, and names the partner that gives it" {
   tab = open_tab("/")
@@ -112,8 +129,6 @@ test "each list has its own order" {
   tab.type("Order of the outbound list", "lands_first")
   expect times(tab, "outbound")[..2] == [morning_nonstop, early_lark]
 }
-
-fn stay(tab: BrowserTab) -> List<Text> { tab.texts(css(".stay p")) }
 
 test "the bar follows the trip from the first pick to the last" {
   tab = open_tab("/")
