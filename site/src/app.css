@@ -62,7 +62,7 @@ main { display: flex; gap: 1rem; padding: 0.85rem 1.25rem; }
   .toolbar :global([role="tablist"]) { display: none; }
 }
 
-/* A phone shows one list at a time, and the whole page scrolls. */
+/* A phone shows one list at a time, and the whole page scrolls. reach.css has what stays put. */
 @media (width < 52rem) {
   .app { min-height: 100dvh; }
   .masthead { padding-inline: 0.75rem; }

@@ -1,11 +1,11 @@
 import random
 import test_tabs { BrowserTab, css, open_tab, role }
-import ./rules/airports { Airport }
 import ./driving {
   early_lark, evening_nonstop, january_at_any_hour, january_by_dinner, link_to, list_sizes,
   morning_nonstop, pick, picked, prices, red_eye, saturday_lark, sunday_lark, sunday_nonstop, tally,
   times, total,
 }
+import ./rules/airports { Airport }
 import ./rules/samples { search_for }
 
 with test_tabs

@@ -1,9 +1,9 @@
 import random
 import test_tabs { BrowserTab, css, open_tab, wait }
-import ./rules/link
 import ./driving { january_at_any_hour, link_to, list_sizes, suggestions, total }
-import ./rules/samples { a_day_there, january }
 import ./rules/filters { Filters }
+import ./rules/link
+import ./rules/samples { a_day_there, january }
 
 with test_tabs
 

@@ -3,10 +3,10 @@
 // worked out from timetable.txt by hand or by a separate script, and not copied from the page.
 import test_tabs { BrowserTab, css }
 import ./rules/brute_force { id_of }
-import ./rules/link
-import ./rules/search { Search }
-import ./rules/samples { a_day_there_and_dinner, january, listed, march, search_for }
 import ./rules/filters { Filters }
+import ./rules/link
+import ./rules/samples { a_day_there_and_dinner, january, listed, march, search_for }
+import ./rules/search { Search }
 import ./rules/weighing { Weighing }
 
 // The tests name a journey by its row's times. These are between Boston and San Francisco, on any

@@ -3,8 +3,8 @@ import ./driving {
   evening_nonstop, hours_set, link_to, list_sizes, morning_nonstop, pick, picked, red_eye,
   suggestions, sunday_nonstop, tally, toggle_dinner, total, wants_dinner,
 }
-import ./rules/samples { a_day_there_and_dinner, hours, january, with_return }
 import ./rules/filters { Filters, LegHours }
+import ./rules/samples { a_day_there_and_dinner, hours, january, with_return }
 
 with test_tabs
 

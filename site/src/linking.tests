@@ -1,8 +1,8 @@
 import random
 import test_tabs { css, open_blank_tab, open_tab, wait }
 import ./driving { link_to, pick, picked, red_eye, tally, trip_455 }
-import ./rules/samples { a_day_there, search_for }
 import ./rules/filters { Filters }
+import ./rules/samples { a_day_there, search_for }
 
 with test_tabs
 

@@ -5,8 +5,8 @@ import ./driving {
   RoundTrip, early_lark, link_to, store_pins, three_months_away, times, total, trip_385, trip_407,
   trip_431, trip_591,
 }
-import ./rules/samples { a_day_there, a_day_there_and_dinner, hours, january, search_for }
 import ./rules/filters { Filters, LegHours }
+import ./rules/samples { a_day_there, a_day_there_and_dinner, hours, january, search_for }
 
 with test_tabs
 

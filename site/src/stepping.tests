@@ -1,11 +1,11 @@
 import test_tabs { BrowserTab, css, open_tab, role, wait }
-import ./rules/steps { Counting }
 import ./driving {
   early_lark, evening_nonstop, january_by_dinner, link_to, midday_lark, pick, picked, saturday_lark,
   sunday_lark, sunday_nonstop, tally, total, wants_dinner,
 }
-import ./rules/samples { a_day_there_and_dinner, both_days, figures, january, search_for }
 import ./rules/filters { Filters }
+import ./rules/samples { a_day_there_and_dinner, both_days, figures, january, search_for }
+import ./rules/steps { Counting }
 import ./rules/weighing { Weighing }
 
 with test_tabs
